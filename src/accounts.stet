@@ -1,15 +1,26 @@
-// Admins add accounts.
+// Admins add accounts, and hand out their tokens.
 import json { Json }
 import sql { Row }
-import server/db { Tx }
+import server/auth
+import server/db { Page, Tx }
 import server/http { Created }
+import server/owned { Wanted }
 import server/verbs { Verbs }
 import ./access { Admin, Role }
 import ./names { Name }
 
-pub fn add_routes(edit router: http.Router<Text>) { router.change("POST /accounts", add_account) }
+pub fn add_routes(edit router: http.Router<Text>) {
+  router.read("GET /accounts", list_accounts)
+  router.change("POST /accounts", add_account)
+  router.change("POST /accounts/:name/token", replace_token)
+  router.change("DELETE /accounts/:name/token", end_token)
+}
 
 data Account is Json, Row { name: Name, role: Role }
+
+fn list_accounts(admin: Admin, paging: Wanted<100>) -> Page<Account> {
+  db.page<Account>(access.accounts_for(admin), "name", paging.page())
+}
 
 fn add_account(admin: Admin, edit tx: Tx, new: Account) -> Created<Account> {
   added = tx.execute_one<Account>("""
@@ -17,4 +28,18 @@ fn add_account(admin: Admin, edit tx: Tx, new: Account) -> Created<Account> {
     on conflict do nothing returning name, role
     """)
   Created(added else fail names.taken())
+}
+
+// The account's last token stops working.
+fn replace_token(admin: Admin, edit tx: Tx, name: Name) -> http.Response {
+  token = auth.new_token()
+  tx.must_change(
+    "update {access.accounts_for(admin)} set token_hash = {token.hash} where name = {name}"
+  )
+  http.json_with_token(201, "token", token)
+}
+
+// The account itself stays, since the record names it.
+fn end_token(admin: Admin, edit tx: Tx, name: Name) {
+  tx.must_change("update {access.accounts_for(admin)} set token_hash = null where name = {name}")
 }

@@ -1,0 +1,38 @@
+import keys { KeyChecks }
+import server/scenarios { anonymous }
+import ./scene { admin, hire, server_keys, with_server }
+
+with scenarios
+with Keys, KeyChecks = server_keys()
+
+test "the admin adds accounts, and a name is taken however it's capitalized" {
+  with_server(() => {
+    expect anonymous().post("/accounts", `{"name":"ann","role":"admin"}`).status() == 401
+    expect admin().post("/accounts", `{"name":"ann","role":"engineer"}`).status() == 201
+    expect admin().post("/accounts", `{"name":"Ann","role":"compliance"}`).status() == 409
+    expect admin().post("/accounts", `{"name":"bo","role":"boss"}`).status() == 400
+    expect admin().get("/accounts").json_at("items.1") == `{"name":"ann","role":"engineer"}`
+  })
+}
+
+test "only an admin manages accounts" {
+  with_server(() => {
+    for client in [hire("eve", :engineer), hire("cam", :compliance)] {
+      expect client.get("/accounts").status() == 403
+      expect client.post("/accounts", `{"name":"bo","role":"admin"}`).status() == 403
+      expect client.post("/accounts/cam/token", "").status() == 403
+      expect client.delete("/accounts/cam/token").status() == 403
+    }
+  })
+}
+
+test "a token stops working once it's replaced or ended" {
+  with_server(() => {
+    (ann, bo) = (hire("ann", :admin), hire("bo", :admin))
+    expect bo.post("/accounts/ann/token", "").status() == 201
+    expect ann.get("/accounts").status() == 401
+    expect admin().delete("/accounts/bo/token").status() == 204
+    expect bo.get("/accounts").status() == 401
+    expect admin().post("/accounts/nobody/token", "").status() == 404
+  })
+}
