@@ -1,12 +1,14 @@
 // Who is calling, and which tables they may write. A statement can only take a table from one of
 // these functions.
 
+import error
 import json { Json }
 import keys
 import sql { Row }
 import server/auth
-import server/http { Staff }
+import server/http { SignedIn, Staff }
 import server/tables
+import server/verbs
 
 // ## Callers
 
@@ -15,7 +17,23 @@ pub type Role = engineer | compliance | admin
 pub Role is Json
 pub Role is Row
 
+pub type Reader = SignedIn<Text>
 pub type Admin = Staff<Text>
+
+// The roles aren't ranks: no account can both change a design and approve it.
+pub check Compliance { pub name: Text }
+
+pub Compliance is verbs.Caller<Text> {
+  checks = ["compliance"]
+  fn admit(take by: Reader, _given: (), edit _tx: verbs.NoDatabase) -> Compliance {
+    Compliance { name: name_in_role(by, :compliance) }
+  }
+}
+
+fn name_in_role(caller: Reader, role: Role) -> Text {
+  if caller.role != Int(role) { fail error.forbidden("This needs the role {role}.") }
+  caller.id
+}
 
 // The first migration adds this account.
 const admin_name: Str = "admin"
@@ -44,3 +62,9 @@ pub type Accounts {}
 Accounts is tables.Shared { name = "account" }
 
 pub fn accounts_for(_: Admin) -> sql.Writable<Accounts, sql.Everyone> { Accounts.rows() }
+
+pub type Features {}
+Features is tables.Shared { name = "feature" }
+
+pub fn features() -> sql.Rows<Features> { Features.rows().read_only() }
+pub fn features_for(_: Compliance) -> sql.Writable<Features, sql.Everyone> { Features.rows() }

@@ -19,5 +19,12 @@ pub Migrations is db.Schema {
         insert into account (name, role) values ('admin', 'admin')
         """,
     ),
+    db.step(
+      "create_feature",
+      """
+        create table feature (name text primary key, unit text);
+        create unique index feature_spelling on feature (lower(name))
+        """,
+    ),
   ]
 }

@@ -11,12 +11,14 @@ import server/http
 import ./access { Role }
 import ./accounts
 import ./database
+import ./features
 
 fn add_routes(edit router: http.Router<Text>) {
   // Everything that's added has a unique name, so a repeated request can't add it twice.
   router.ignore_idempotency_keys()
 
   accounts.add_routes(edit router)
+  features.add_routes(edit router)
   router.health("/healthz", () => true)
 }
 

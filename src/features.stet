@@ -1,0 +1,32 @@
+// The features that a design change or a rule can be about. Both have to name one from this list,
+// or a misspelled "batery" would slip past a rule about the battery.
+import json { Json }
+import sql { Row }
+import server/db { Page, Tx }
+import server/http { Created }
+import server/owned { Wanted }
+import server/verbs { Verbs }
+import ./access { Compliance, Reader }
+import ./names { Name }
+
+pub fn add_routes(edit router: http.Router<Text>) {
+  router.read("GET /features", list_features)
+  router.change("POST /features", add_feature)
+}
+
+type Unit = Text where not it.is_blank() and it.char_count() <= 20
+
+// A feature with a unit is numeric, such as a mass. One without is just changed, such as a case.
+data Feature is Json, Row { name: Name, unit: Unit? }
+
+fn list_features(_: Reader, paging: Wanted<100>) -> Page<Feature> {
+  db.page<Feature>(access.features(), "name", paging.page())
+}
+
+fn add_feature(staff: Compliance, edit tx: Tx, new: Feature) -> Created<Feature> {
+  added = tx.execute_one<Feature>("""
+    insert into {access.features_for(staff)} (name, unit) values ({new.name}, {new.unit})
+    on conflict do nothing returning name, unit
+    """)
+  Created(added else fail names.taken())
+}
