@@ -1,0 +1,55 @@
+// A base model and all that descend from it.
+import ./drift { Amount }
+
+// A variant's position in its Family.
+pub type Model = Size
+
+// A change to a numeric feature has the feature's new value.
+pub data Change { id: Int, value: Amount? }
+
+// `changes` says how it differs from its parent, by feature.
+pub data Variant { name: Text, parent: Model?, changes: Map<Text, Change> }
+
+// A parent comes before its children, so no variant can be its own ancestor.
+pub data Family { variants: List<Variant> }
+  where every model, variant in variants {
+    if variant.parent is some(parent) { parent < model }
+  }
+
+pub spec fn Family.parent_of(self, model: Int) -> Int? {
+  claim if result is some(parent) { 0 <= parent < model < @variants.size }
+
+  (try @variants.get(model)).parent
+}
+
+// A model counts as descending from itself.
+pub spec fn Family.descends(self, model: Int, ancestor: Int) -> Bool {
+  decreases model
+  claim if result { ancestor <= model }
+
+  model == ancestor or (@parent_of(model) is some(parent) and @descends(parent, ancestor))
+}
+
+// A model has its parent's value, unless it changes it.
+pub spec fn Family.value_in(self, model: Int, feature: Str) -> Amount? {
+  decreases model
+
+  if (try @variants.get(model)).changes.get(feature) is some(change) { return change.value }
+  @value_in(try @parent_of(model), feature)
+}
+
+// Returns the feature's value in each model.
+pub fn Family.values_of(self, feature: Str) -> List<Amount?> {
+  claim result.size == @variants.size
+  claim every model, value in result { value == @value_in(model, feature) }
+
+  var values = List<Amount?>()
+  for variant in @variants {
+    invariant every model, value in values { value == @value_in(model, feature) }
+
+    inherited = if variant.parent is some(parent) { values[parent] } else { none }
+    values.push(if variant.changes.get(feature) is some(own) { own.value } else { inherited })
+  }
+
+  values
+}
