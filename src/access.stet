@@ -21,7 +21,15 @@ pub type Reader = SignedIn<Text>
 pub type Admin = Staff<Text>
 
 // The roles aren't ranks: no account can both change a design and approve it.
+pub check Engineer { pub name: Text }
 pub check Compliance { pub name: Text }
+
+pub Engineer is verbs.Caller<Text> {
+  checks = ["engineer"]
+  fn admit(take by: Reader, _given: (), edit _tx: verbs.NoDatabase) -> Engineer {
+    Engineer { name: name_in_role(by, :engineer) }
+  }
+}
 
 pub Compliance is verbs.Caller<Text> {
   checks = ["compliance"]
@@ -68,3 +76,15 @@ Features is tables.Shared { name = "feature" }
 
 pub fn features() -> sql.Rows<Features> { Features.rows().read_only() }
 pub fn features_for(_: Compliance) -> sql.Writable<Features, sql.Everyone> { Features.rows() }
+
+pub type Variants {}
+Variants is tables.Shared { name = "variant" }
+
+pub fn variants() -> sql.Rows<Variants> { Variants.rows().read_only() }
+pub fn variants_for(_: Engineer) -> sql.Writable<Variants, sql.Everyone> { Variants.rows() }
+
+pub type Changes {}
+Changes is tables.Shared { name = "design_change" }
+
+pub fn changes() -> sql.Rows<Changes> { Changes.rows().read_only() }
+pub fn changes_for(_: Engineer) -> sql.Writable<Changes, sql.Everyone> { Changes.rows() }

@@ -26,5 +26,32 @@ pub Migrations is db.Schema {
         create unique index feature_spelling on feature (lower(name))
         """,
     ),
+    // A variant's position counts from 0 in its family, so a parent's is lower than its children's.
+    db.step(
+      "create_variant",
+      """
+        create table variant (
+          name text primary key,
+          family text not null references variant,
+          position integer not null,
+          parent text,
+          recorded_by text not null references account,
+          recorded_at timestamptz not null default now(),
+          unique (family, position),
+          unique (family, name),
+          foreign key (family, parent) references variant (family, name),
+          check ((parent is null) = (position = 0)));
+        create unique index variant_spelling on variant (lower(name));
+        create table design_change (
+          id bigserial primary key,
+          variant text not null references variant,
+          feature text not null references feature,
+          value numeric(15, 6),
+          note text,
+          recorded_by text not null references account,
+          recorded_at timestamptz not null default now());
+        create index design_change_by_variant on design_change (variant)
+        """,
+    ),
   ]
 }

@@ -12,6 +12,7 @@ import ./access { Role }
 import ./accounts
 import ./database
 import ./features
+import ./variants
 
 fn add_routes(edit router: http.Router<Text>) {
   // Everything that's added has a unique name, so a repeated request can't add it twice.
@@ -19,6 +20,7 @@ fn add_routes(edit router: http.Router<Text>) {
 
   accounts.add_routes(edit router)
   features.add_routes(edit router)
+  variants.add_routes(edit router)
   router.health("/healthz", () => true)
 }
 
@@ -32,7 +34,7 @@ pub fn main() {
     fail config.invalid("ADMIN_TOKEN", "it's under 16 bytes, so it could be guessed")
   }
 
-  http_config = http.Config { max_body: 65_536, staff_role: Int(Role.admin) }
+  http_config = http.Config { max_body: 1 << 20, staff_role: Int(Role.admin) }
 
   // Check the settings first, since a migration can't be undone.
   http_config.validate(host)

@@ -1,4 +1,4 @@
-// The names by which callers refer to things.
+// The names by which callers refer to things, and the notes that they write about them.
 import error
 
 // A name fits in a path with no escaping.
@@ -17,4 +17,11 @@ fn is_alphanumeric(byte: u8) -> Bool { byte.is_letter() or byte.is_digit() }
 expect is_name(each("TH-100", "iec_62368.1", "x".repeat(64)))
 expect not is_name(each("", "..", "a/b", "a b", "é", "x".repeat(65)))
 
+pub type Note = Text
+  where not it.is_blank() and it.char_count() <= 500, "must be 1 to 500 characters"
+
 pub fn taken() -> error.Error { error.conflict("That name is taken.", code: "name_taken") }
+
+pub fn bad_field(field: Str, reason: error.Sentence) -> error.Error {
+  error.with_field(error.bad_request(reason), field)
+}

@@ -28,3 +28,23 @@ pub fn hire(name: Str, role: Role) -> TestClient {
   expect admin().post("/accounts", body).status() == 201
   with_token(name, admin().post("/accounts/{name}/token", "").text_at("token"))
 }
+
+// Gives the scene an engineer and a member of compliance staff. The features are those of
+// samples.tests.
+pub fn with_team(scene: fn(TestClient, TestClient)) {
+  with_server(() => {
+    (eve, cam) = (hire("eve", :engineer), hire("cam", :compliance))
+    for feature in [`{"name":"mass","unit":"g"}`, `{"name":"radio"}`, `{"name":"color"}`] {
+      expect cam.post("/features", feature).status() == 201
+    }
+
+    scene(eve, cam)
+  })
+}
+
+pub fn mass(grams: Str) -> Text { `{"feature":"mass","value":` + grams + "}" }
+
+pub fn design(engineer: TestClient, name: Str, parent: Str?, changes: Str = "") {
+  body = json.object().put("name", name).opt_text("parent", parent).raw("changes", "[{changes}]")
+  expect engineer.post("/variants", body.finish()).status() == 201
+}

@@ -1,0 +1,131 @@
+// Engineers record each variant's parent and changes.
+import error
+import format
+import json { Json }
+import sql { Row }
+import server/db { Page, Tx }
+import server/http { Created }
+import server/owned { Wanted }
+import server/row
+import server/verbs { Verbs }
+import ./access { Engineer, Reader }
+import ./drift { Amount }
+import ./family { Model }
+import ./features
+import ./names { Name, Note }
+
+pub fn add_routes(edit router: http.Router<Text>) {
+  router.read("GET /variants", list_variants)
+  router.query("GET /variants/:name", show_variant)
+  router.change("POST /variants", add_variant)
+}
+
+// A whole family is loaded to assess any of its variants.
+const max_family_size = 1_000
+const max_changes = 100
+
+// Where a variant is. A family is named for its base model.
+pub data Place is Row { family: Text, position: Model }
+
+pub fn find(edit tx: Tx, name: Str) -> Place? {
+  tx.one<Place>("select family, position from {access.variants()} where name = {name}")
+}
+
+// Finds a variant that a request's `field` names.
+pub fn named_in(edit tx: Tx, field: Str, name: Str) -> Place {
+  find(edit tx, name) else fail names.bad_field(field, "isn't a known variant")
+}
+
+// ## Reading
+
+data Summary is Json, Row {
+  name: Text,
+  family: Text,
+  parent: Text?,
+  recorded_by: Text,
+  recorded_at: Moment,
+}
+
+pub data RecordedChange is Json, Row {
+  variant: Text,
+  feature: Text,
+  value: Amount?,
+  note: Text?,
+  recorded_by: Text,
+  recorded_at: Moment,
+}
+
+data Design is Json { summary: format.Flat<Summary>, changes: List<RecordedChange> }
+data Filter is http.Query { family: Name? }
+
+fn list_variants(_: Reader, filter: Filter, paging: Wanted<100>) -> Page<Summary> {
+  var rows = access.variants()
+  if filter.family is some(base) { rows = rows.where("family = {base}") }
+  db.page<Summary>(rows, "name", paging.page())
+}
+
+fn show_variant(_: Reader, edit tx: Tx, name: Name) -> Design { design_of(edit tx, name) }
+
+fn design_of(edit tx: Tx, name: Str) -> Design {
+  summary = error.found(tx.one<Summary>("select * from {access.variants()} where name = {name}"))
+  changes =
+    tx.all<RecordedChange>("select * from {access.changes()} where variant = {name} order by id")
+  Design { summary: format.Flat(summary), changes }
+}
+
+// ## Recording
+
+data NewChange { feature: Name, value: Amount?, note: Note? }
+type NewChanges = List<NewChange> where it.size <= max_changes
+
+// `changes` has no default, because a variant with none borrows all of its parent's reports.
+data NewVariant is Json { name: Name, parent: Name?, changes: NewChanges }
+
+fn add_variant(engineer: Engineer, edit tx: Tx, new: NewVariant) -> Created<Design> {
+  base = if new.parent is some(parent) {
+    named_in(edit tx, "parent", parent).family
+  } else {
+    new.name
+  }
+
+  position = if new.parent is none { 0 } else { next_position(edit tx, base) }
+  added = tx.execute_and_count("""
+    insert into {access.variants_for(engineer)} (name, family, position, parent, recorded_by)
+    values ({new.name}, {base}, {position}, {new.parent}, {engineer.name})
+    on conflict do nothing
+    """)
+  if added == 0 { fail names.taken() }
+
+  record_changes(engineer, edit tx, new.name, new.changes)
+  Created(design_of(edit tx, new.name))
+}
+
+fn next_position(edit tx: Tx, base: Str) -> Int {
+  size = row.required(tx.one<Int>("select count(*) from {access.variants()} where family = {base}"))
+  if size >= max_family_size {
+    fail error.conflict("A family has at most {max_family_size} variants.", code: "family_full")
+  }
+
+  size
+}
+
+fn record_changes(engineer: Engineer, edit tx: Tx, variant: Str, changes: [NewChange]) {
+  for at, change in changes {
+    field = "changes[{at}]"
+    if changes[..at].any(earlier => earlier.feature == change.feature) {
+      fail names.bad_field("{field}.feature", "is listed twice")
+    }
+
+    // A numeric change with no value would hide its drift.
+    match (features.kind_of(edit tx, "{field}.feature", change.feature), change.value) {
+      (:numeric, none) => fail names.bad_field("{field}.value", "is needed for a numeric feature")
+      (:plain, some(_)) => fail names.bad_field("{field}.value", "is only for a numeric feature")
+      else => {}
+    }
+
+    tx.execute("""
+      insert into {access.changes_for(engineer)} (variant, feature, value, note, recorded_by)
+      values ({variant}, {change.feature}, {change.value}, {change.note}, {engineer.name})
+      """)
+  }
+}

@@ -1,0 +1,66 @@
+import keys { KeyChecks }
+import tasks
+import server/scenarios
+import ./scene { design, mass, server_keys, with_team }
+
+with scenarios
+with Keys, KeyChecks = server_keys()
+
+test "an engineer records a variant with its parent and changes" {
+  with_team((eve, cam) => {
+    design(eve, "A", none, mass("100"))
+    design(eve, "B", "A", `{"feature":"radio","note":"New module"}`)
+    design(eve, "Z", none)
+
+    shown = cam.get("/variants/B")
+    expect shown.text_at("parent") == "A" and shown.text_at("recorded_by") == "eve"
+    expect shown.text_at("changes.0.note") == "New module"
+    expect cam.get("/variants").int_at("items.size") == 3
+    expect cam.get("/variants?family=A").int_at("items.size") == 2
+    expect cam.get("/variants/C").status() == 404
+    expect cam.post("/variants", `{"name":"C","changes":[]}`).status() == 403
+    expect eve.post("/variants", `{"name":"b","changes":[]}`).status() == 409
+  })
+}
+
+test "a variant needs a parent that's already there, and has to list its changes" {
+  with_team((eve, _) => {
+    expect eve.post("/variants", `{"name":"A","parent":"A","changes":[]}`).text_at("field")
+      == "parent"
+    expect eve.post("/variants", `{"name":"A"}`).text_at("field") == "changes"
+  })
+}
+
+test "a change that can't be judged is refused, and nothing is saved" {
+  with_team((eve, _) => {
+    for (change, field) in [
+      (`{"feature":"raido"}`, "feature"),
+      (`{"feature":"Radio"}`, "feature"),
+      (`{"feature":"color"}`, "feature"),
+      (`{"feature":"radio","value":1}`, "value"),
+      (`{"feature":"mass"}`, "value"),
+      (`{"feature":"mass","value":1.0000001}`, "value"),
+      (`{"feature":"mass","value":1000000000}`, "value"),
+    ] {
+      reply = eve.post("/variants", `{"name":"A","changes":[{"feature":"color"},` + change + "]}")
+      expect reply.status() == 400 and reply.text_at("field") == "changes[1].{field}"
+    }
+
+    expect eve.get("/variants/A").status() == 404
+  })
+}
+
+test "a value is kept to its last digit" {
+  with_team((eve, _) => {
+    design(eve, "A", none, mass("-999999999.999999"))
+    expect eve.get("/variants/A").json_at("changes.0.value") == "-999999999.999999"
+  })
+}
+
+test "variants that are added at once all join the family" {
+  with_team((eve, _) => {
+    design(eve, "A", none)
+    _ = tasks.map_index(3, i => design(eve, "B{i}", "A"))
+    expect eve.get("/variants?family=A").int_at("items.size") == 4
+  })
+}
