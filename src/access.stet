@@ -88,3 +88,18 @@ Changes is tables.Shared { name = "design_change" }
 
 pub fn changes() -> sql.Rows<Changes> { Changes.rows().read_only() }
 pub fn changes_for(_: Engineer) -> sql.Writable<Changes, sql.Everyone> { Changes.rows() }
+
+pub type Requirements {}
+Requirements is tables.Shared { name = "requirement" }
+
+pub fn requirements() -> sql.Rows<Requirements> { Requirements.rows().read_only() }
+
+pub fn requirements_for(_: Compliance) -> sql.Writable<Requirements, sql.Everyone> {
+  Requirements.rows()
+}
+
+pub type Revisions {}
+Revisions is tables.Shared { name = "revision" }
+
+pub fn revisions() -> sql.Rows<Revisions> { Revisions.rows().read_only() }
+pub fn revisions_for(_: Compliance) -> sql.Writable<Revisions, sql.Everyone> { Revisions.rows() }

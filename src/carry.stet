@@ -1,4 +1,5 @@
 // Whether a report on one model carries forward to another.
+import json { Json }
 import ./drift { Amount, Tolerance, is_tolerable }
 import ./family { Family, Model, Variant }
 import ./names { Name }
@@ -8,6 +9,7 @@ pub type Tolerances = List<Tolerance> where it.size <= 20
 
 // What compliance staff have decided for one requirement. Other features don't affect it.
 pub data Rule { invalidated_by: Invalidators, tolerances: Tolerances }
+pub Rule is Json { is_saved = true }
 
 // ## The definition
 

@@ -53,5 +53,21 @@ pub Migrations is db.Schema {
         create index design_change_by_variant on design_change (variant)
         """,
     ),
+    // A requirement's row says which of its revisions is in force.
+    db.step(
+      "create_requirement",
+      """
+        create table requirement (name text primary key, revision integer not null);
+        create unique index requirement_spelling on requirement (lower(name));
+        create table revision (
+          name text not null references requirement,
+          revision integer not null,
+          title text not null,
+          rule jsonb not null,
+          recorded_by text not null references account,
+          recorded_at timestamptz not null default now(),
+          primary key (name, revision))
+        """,
+    ),
   ]
 }

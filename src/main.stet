@@ -12,6 +12,7 @@ import ./access { Role }
 import ./accounts
 import ./database
 import ./features
+import ./requirements
 import ./variants
 
 fn add_routes(edit router: http.Router<Text>) {
@@ -21,6 +22,7 @@ fn add_routes(edit router: http.Router<Text>) {
   accounts.add_routes(edit router)
   features.add_routes(edit router)
   variants.add_routes(edit router)
+  requirements.add_routes(edit router)
   router.health("/healthz", () => true)
 }
 

@@ -2,7 +2,7 @@
 import json
 import keys { FakeKeys }
 import server/db { Schema }
-import server/scenarios { TestClient, as_user }
+import server/scenarios { Reply, TestClient, as_user }
 import server/test_db
 import ./access { Role }
 import ./database
@@ -47,4 +47,16 @@ pub fn mass(grams: Str) -> Text { `{"feature":"mass","value":` + grams + "}" }
 pub fn design(engineer: TestClient, name: Str, parent: Str?, changes: Str = "") {
   body = json.object().put("name", name).opt_text("parent", parent).raw("changes", "[{changes}]")
   expect engineer.post("/variants", body.finish()).status() == 201
+}
+
+pub const emissions_rule: Str =
+  `{"invalidated_by":["radio"],"tolerances":[{"feature":"mass","limit":5,"kind":"absolute"}]}`
+
+pub fn try_to_define(staff: TestClient, name: Str, rule: Str) -> Reply {
+  body = json.object().put("name", name).put("title", "A test").raw("rule", rule)
+  staff.post("/requirements", body.finish())
+}
+
+pub fn define(staff: TestClient, name: Str, rule: Str) {
+  expect try_to_define(staff, name, rule).status() == 201
 }

@@ -1,0 +1,97 @@
+// Compliance staff define each requirement, with the rule for when its reports carry forward.
+import error
+import json { Json }
+import sql { Row }
+import server/db { Page, Tx }
+import server/http { Created }
+import server/owned { Wanted }
+import server/row
+import server/verbs { Verbs }
+import ./access { Compliance, Reader }
+import ./carry { Rule }
+import ./features
+import ./names { Name, Note }
+
+pub fn add_routes(edit router: http.Router<Text>) {
+  router.read("GET /requirements", list_requirements)
+  router.query("GET /requirements/:name", show_requirement)
+  router.change("POST /requirements", add_requirement)
+}
+
+// A variant's coverage lists them all in one reply.
+const max_requirements = 500
+
+// A requirement as one of its revisions has it.
+pub data Requirement is Json, Row {
+  name: Text,
+  revision: Int,
+  title: Text,
+  rule: json.AsText<Rule>,
+  recorded_by: Text,
+  recorded_at: Moment,
+}
+
+fn in_force() -> sql.Rows<Requirement> {
+  "select revision.* from {access.revisions()} join {access.requirements()} using (name, revision)"
+}
+
+pub fn find(edit tx: Tx, name: Str) -> Requirement? {
+  tx.one<Requirement>("select * from {in_force()} latest where name = {name}")
+}
+
+// Finds a requirement that a request's `field` names.
+pub fn named_in(edit tx: Tx, field: Str, name: Str) -> Requirement {
+  find(edit tx, name) else fail names.bad_field(field, "isn't a known requirement")
+}
+
+fn list_requirements(_: Reader, paging: Wanted<100>) -> Page<Requirement> {
+  db.page<Requirement>(in_force(), "name", paging.page())
+}
+
+fn show_requirement(_: Reader, edit tx: Tx, name: Name) -> Requirement {
+  error.found(find(edit tx, name))
+}
+
+data NewRequirement is Json { name: Name, title: Note, rule: Rule }
+
+fn add_requirement(staff: Compliance, edit tx: Tx, new: NewRequirement) -> Created<Requirement> {
+  added = tx.execute_and_count("""
+    insert into {access.requirements_for(staff)} (name, revision) values ({new.name}, 1)
+    on conflict do nothing
+    """)
+  if added == 0 { fail names.taken() }
+  if row.required(tx.one<Int>("select count(*) from {access.requirements()}")) > max_requirements {
+    fail error.conflict("There can be at most {max_requirements}.", code: "too_many_requirements")
+  }
+
+  Created(record_revision(staff, edit tx, new.name, 1, new.title, new.rule))
+}
+
+fn record_revision(
+  staff: Compliance,
+  edit tx: Tx,
+  name: Str,
+  revision: Int,
+  title: Str,
+  rule: Rule,
+) -> Requirement {
+  check_features(edit tx, rule)
+  row.required(tx.execute_one<Requirement>("""
+    insert into {access.revisions_for(staff)} (name, revision, title, rule, recorded_by)
+    values ({name}, {revision}, {title}, {json.AsText(rule)}, {staff.name})
+    returning *
+    """))
+}
+
+fn check_features(edit tx: Tx, rule: Rule) {
+  for at, feature in rule.invalidated_by {
+    _ = features.kind_of(edit tx, "rule.invalidated_by[{at}]", feature)
+  }
+
+  for at, tolerance in rule.tolerances {
+    field = "rule.tolerances[{at}].feature"
+    if features.kind_of(edit tx, field, tolerance.feature) != :numeric {
+      fail names.bad_field(field, "isn't a numeric feature")
+    }
+  }
+}
