@@ -103,3 +103,15 @@ Revisions is tables.Shared { name = "revision" }
 
 pub fn revisions() -> sql.Rows<Revisions> { Revisions.rows().read_only() }
 pub fn revisions_for(_: Compliance) -> sql.Writable<Revisions, sql.Everyone> { Revisions.rows() }
+
+pub type Reports {}
+Reports is tables.Shared { name = "report" }
+
+pub fn reports() -> sql.Rows<Reports> { Reports.rows().read_only() }
+pub fn reports_for(_: Compliance) -> sql.Writable<Reports, sql.Everyone> { Reports.rows() }
+
+pub type Passes {}
+Passes is tables.Shared { name = "pass" }
+
+pub fn passes() -> sql.Rows<Passes> { Passes.rows().read_only() }
+pub fn passes_for(_: Compliance) -> sql.Writable<Passes, sql.Everyone> { Passes.rows() }

@@ -69,5 +69,25 @@ pub Migrations is db.Schema {
           primary key (name, revision))
         """,
     ),
+    // A report has a pass for each requirement that it's evidence for.
+    db.step(
+      "create_report",
+      """
+        create table report (
+          name text primary key,
+          filing_order bigserial,
+          variant text not null references variant,
+          note text,
+          recorded_by text not null references account,
+          recorded_at timestamptz not null default now());
+        create unique index report_spelling on report (lower(name));
+        create index report_by_variant on report (variant, name);
+        create table pass (
+          report text not null references report,
+          requirement text not null references requirement,
+          primary key (report, requirement));
+        create index pass_by_requirement on pass (requirement)
+        """,
+    ),
   ]
 }

@@ -12,6 +12,7 @@ import ./access { Role }
 import ./accounts
 import ./database
 import ./features
+import ./reports
 import ./requirements
 import ./variants
 
@@ -23,6 +24,7 @@ fn add_routes(edit router: http.Router<Text>) {
   features.add_routes(edit router)
   variants.add_routes(edit router)
   requirements.add_routes(edit router)
+  reports.add_routes(edit router)
   router.health("/healthz", () => true)
 }
 

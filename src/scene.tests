@@ -60,3 +60,22 @@ pub fn try_to_define(staff: TestClient, name: Str, rule: Str) -> Reply {
 pub fn define(staff: TestClient, name: Str, rule: Str) {
   expect try_to_define(staff, name, rule).status() == 201
 }
+
+// Like `with_team`, with a base model A of 100 g and two requirements. No change affects "drop".
+pub fn with_base_model(scene: fn(TestClient, TestClient)) {
+  with_team((eve, cam) => {
+    design(eve, "A", none, mass("100"))
+    define(cam, "drop", `{"invalidated_by":[],"tolerances":[]}`)
+    define(cam, "emissions", emissions_rule)
+    scene(eve, cam)
+  })
+}
+
+pub fn try_to_file(staff: TestClient, name: Str, variant: Str, passed: List<Text>) -> Reply {
+  body = json.object().put("name", name).put("variant", variant).put("requirements", passed)
+  staff.post("/reports", body.finish())
+}
+
+pub fn file(staff: TestClient, name: Str, variant: Str, passed: List<Text> = ["emissions"]) {
+  expect try_to_file(staff, name, variant, passed).status() == 201
+}

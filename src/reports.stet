@@ -1,0 +1,75 @@
+// Compliance staff file test reports. Each says that one variant passed some requirements.
+import error
+import json { Json }
+import sql { Row }
+import server/db { Page, Tx }
+import server/http { Created }
+import server/owned { Wanted }
+import server/verbs { Verbs }
+import ./access { Compliance, Reader }
+import ./names { Name, Note }
+import ./requirements
+import ./variants
+
+pub fn add_routes(edit router: http.Router<Text>) {
+  router.read("GET /reports", list_reports)
+  router.query("GET /reports/:name", show_report)
+  router.change("POST /reports", file_report)
+}
+
+data FiledReport is Json, Row {
+  name: Text,
+  variant: Text,
+  requirements: List<Text>,
+  note: Text?,
+  recorded_by: Text,
+  recorded_at: Moment,
+}
+
+fn on_file() -> sql.Rows<FiledReport> {
+  """
+    select report.*,
+      array(select requirement from {access.passes()} where pass.report = report.name order by 1)
+        as requirements
+    from {access.reports()}
+    """
+}
+
+fn find(edit tx: Tx, name: Str) -> FiledReport {
+  error.found(tx.one<FiledReport>("select * from {on_file()} filed where name = {name}"))
+}
+
+data Filter is http.Query { variant: Name? }
+
+fn list_reports(_: Reader, filter: Filter, paging: Wanted<100>) -> Page<FiledReport> {
+  var rows = on_file()
+  if filter.variant is some(variant) { rows = rows.where("variant = {variant}") }
+  db.page<FiledReport>(rows, "name", paging.page())
+}
+
+fn show_report(_: Reader, edit tx: Tx, name: Name) -> FiledReport { find(edit tx, name) }
+
+type Passed = List<Name> where 1 <= it.size <= 100
+data NewReport is Json { name: Name, variant: Name, requirements: Passed, note: Note? }
+
+fn file_report(staff: Compliance, edit tx: Tx, new: NewReport) -> Created<FiledReport> {
+  _ = variants.named_in(edit tx, "variant", new.variant)
+  added = tx.execute_and_count("""
+    insert into {access.reports_for(staff)} (name, variant, note, recorded_by)
+    values ({new.name}, {new.variant}, {new.note}, {staff.name})
+    on conflict do nothing
+    """)
+  if added == 0 { fail names.taken() }
+
+  for at, requirement in new.requirements {
+    field = "requirements[{at}]"
+    if new.requirements[..at].has(requirement) { fail names.bad_field(field, "is listed twice") }
+    _ = requirements.named_in(edit tx, field, requirement)
+    tx.execute("""
+      insert into {access.passes_for(staff)} (report, requirement)
+      values ({new.name}, {requirement})
+      """)
+  }
+
+  Created(find(edit tx, new.name))
+}

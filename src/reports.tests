@@ -1,0 +1,31 @@
+import keys { KeyChecks }
+import server/scenarios
+import ./scene { file, server_keys, try_to_file, with_base_model }
+
+with scenarios
+with Keys, KeyChecks = server_keys()
+
+test "compliance staff file a report for several requirements" {
+  with_base_model((eve, cam) => {
+    expect try_to_file(eve, "R1", "A", ["drop"]).status() == 403
+    file(cam, "R1", "A", ["emissions", "drop"])
+    expect try_to_file(cam, "r1", "A", ["drop"]).status() == 409
+
+    expect eve.get("/reports/R1").json_at("requirements") == `["drop","emissions"]`
+    expect eve.get("/reports?variant=A").text_at("items.0.recorded_by") == "cam"
+    expect eve.get("/reports?variant=B").int_at("items.size") == 0
+  })
+}
+
+test "a report has to be a known variant's pass of known requirements" {
+  with_base_model((_, cam) => {
+    expect try_to_file(cam, "R1", "B", ["drop"]).text_at("field") == "variant"
+    expect try_to_file(cam, "R1", "A", []).text_at("field") == "requirements"
+    expect try_to_file(cam, "R1", "A", ["drop", "fire"]).text_at("field") == "requirements[1]"
+    expect try_to_file(cam, "R1", "A", ["drop", "drop"]).text_at("field") == "requirements[1]"
+
+    failure = `{"name":"R1","variant":"A","requirements":["drop"],"passed":false}`
+    expect cam.post("/reports", failure).status() == 400
+    expect cam.get("/reports/R1").status() == 404
+  })
+}
