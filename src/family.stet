@@ -30,6 +30,36 @@ pub spec fn Family.descends(self, model: Int, ancestor: Int) -> Bool {
   model == ancestor or (@parent_of(model) is some(parent) and @descends(parent, ancestor))
 }
 
+// The parent of an ancestor is an ancestor too.
+pub proof fn ancestry_goes_on(family: Family, model: Int, ancestor: Int) {
+  require family.descends(model, ancestor)
+  decreases model
+  claim if family.parent_of(ancestor) is some(parent) { family.descends(model, parent) }
+
+  if model != ancestor and family.parent_of(model) is some(parent) {
+    ancestry_goes_on(family, parent, ancestor)
+  }
+}
+
+// Returns the model and its ancestors, nearest first.
+pub fn Family.ancestry_of(self, model: Model) -> List<Model> {
+  require model < @variants.size
+  claim every ancestor: Model { result.has(ancestor) == @descends(model, ancestor) }
+
+  var line = List<Model>(), oldest = model
+  while @variants[oldest].parent is some(parent) {
+    invariant every ancestor: Model {
+      @descends(model, ancestor) == (line.has(ancestor) or @descends(oldest, ancestor))
+    }
+
+    line.push(oldest)
+    oldest = parent
+  }
+
+  line.push(oldest)
+  line
+}
+
 // A model has its parent's value, unless it changes it.
 pub spec fn Family.value_in(self, model: Int, feature: Str) -> Amount? {
   decreases model
