@@ -1,9 +1,10 @@
 // Which report covers a model for one requirement, or else why none does.
+import sql
 import ./carry { Reach, carries, invalidates, is_unbroken }
 import ./drift { Amount, Tolerance, is_tolerable }
 import ./family { Family, Model }
 
-pub data Report { name: Text, tested: Model, is_withdrawn: Bool }
+pub data Report is sql.Row { name: Text, tested: Model, is_withdrawn: Bool }
 
 pub spec fn is_usable(reach: Reach, report: Report, model: Int) -> Bool {
   not report.is_withdrawn and carries(reach.family, reach.rule, report.tested, model)

@@ -10,6 +10,7 @@ import server/db { Db, Tx }
 import server/http
 import ./access { Role }
 import ./accounts
+import ./coverage
 import ./database
 import ./features
 import ./reports
@@ -25,6 +26,7 @@ fn add_routes(edit router: http.Router<Text>) {
   variants.add_routes(edit router)
   requirements.add_routes(edit router)
   reports.add_routes(edit router)
+  coverage.add_routes(edit router)
   router.health("/healthz", () => true)
 }
 

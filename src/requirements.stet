@@ -44,6 +44,22 @@ pub fn named_in(edit tx: Tx, field: Str, name: Str) -> Requirement {
   find(edit tx, name) else fail names.bad_field(field, "isn't a known requirement")
 }
 
+// The requirements that a caller asks about. If it names none, that's all of them.
+pub data Selection is http.Query { requirement: List<Name> = [] }
+
+fn selected(edit tx: Tx, selection: Selection) -> sql.Rows<Requirement> {
+  if selection.requirement.is_empty() { return in_force() }
+
+  // A misspelled name mustn't pass for a requirement with no gaps.
+  for name in selection.requirement { _ = named_in(edit tx, "requirement", name) }
+  in_force().where("name = any({selection.requirement})")
+}
+
+pub fn all_in(edit tx: Tx, selection: Selection) -> List<Requirement> {
+  rows = selected(edit tx, selection)
+  tx.all<Requirement>("select * from {rows} selected order by name")
+}
+
 fn list_requirements(_: Reader, paging: Wanted<100>) -> Page<Requirement> {
   db.page<Requirement>(in_force(), "name", paging.page())
 }

@@ -55,6 +55,10 @@ pub data RecordedChange is Json, Row {
   recorded_at: Moment,
 }
 
+pub fn change_with_id(edit tx: Tx, id: Int) -> RecordedChange {
+  row.required(tx.one<RecordedChange>("select * from {access.changes()} where id = {id}"))
+}
+
 data Design is Json { summary: format.Flat<Summary>, changes: List<RecordedChange> }
 data Filter is http.Query { family: Name? }
 

@@ -1,0 +1,87 @@
+// Tells a caller which of a variant's requirements are covered, and what's behind each gap.
+import error
+import json { Json }
+import server/db { Tx }
+import server/http
+import server/verbs { Verbs }
+import ./access { Reader }
+import ./carry { Reach }
+import ./drift { Amount, Number, Tolerance }
+import ./evidence { Drift, Obstacle, Report }
+import ./family { Family }
+import ./load
+import ./names { Name }
+import ./requirements { Selection }
+import ./variants { RecordedChange }
+
+pub fn add_routes(edit router: http.Router<Text>) {
+  router.query("GET /variants/:name/coverage", show_coverage)
+}
+
+data Coverage is Json { covered: List<Covered> = [], gaps: List<Gap> = [] }
+data Covered { requirement: Text, report: Citation }
+data Citation { name: Text, tested: Text }
+
+// `withdrawn_report` would have covered it.
+data Gap { requirement: Text, cause: Cause, withdrawn_report: Citation? }
+
+// With `no_report`, neither the variant nor any ancestor has a report that stands.
+type Cause = no_report | invalidated(Invalidated) | drifted(Drifted)
+Cause is Json { tag = :member("kind") }
+
+data Invalidated { report: Citation, change: RecordedChange }
+
+// There's no `drift` if the tested model has no value to measure it from.
+data Drifted {
+  report: Citation,
+  change: RecordedChange,
+  tolerance: Tolerance,
+  tested_value: Amount?,
+  value: Amount?,
+  drift: Number?,
+}
+
+fn show_coverage(_: Reader, edit tx: Tx, name: Name, selection: Selection) -> Coverage {
+  place = error.found(variants.find(edit tx, name))
+  models = load.family_of(edit tx, place.family)
+  var coverage = Coverage {}
+  for requirement in requirements.all_in(edit tx, selection) {
+    reach = Reach(models, requirement.rule.value)
+    reports = load.reports_of(edit tx, place.family, requirement.name)
+    if evidence.find(reach, reports, place.position) is some(report) {
+      coverage.covered.push(Covered { requirement: requirement.name, report: cite(models, report) })
+      continue
+    }
+
+    withdrawn = evidence.find_withdrawn(reach, reports, place.position)
+    coverage.gaps.push(Gap {
+      requirement: requirement.name,
+      cause: cause_of(edit tx, models, evidence.explain_gap(reach, reports, place.position)),
+      withdrawn_report: withdrawn.map(report => cite(models, report)),
+    })
+  }
+
+  coverage
+}
+
+fn cite(models: Family, report: Report) -> Citation {
+  Citation { name: report.name, tested: models.variants[report.tested].name }
+}
+
+fn cause_of(edit tx: Tx, models: Family, found: Obstacle?) -> Cause {
+  obstacle = found else return :no_report
+  report = cite(models, obstacle.report)
+  change =
+    variants.change_with_id(edit tx, models.variants[obstacle.changed].changes[obstacle.feature].id)
+  match obstacle.effect {
+    :invalidated => :invalidated(Invalidated { report, change })
+    :drifted(Drift { tolerance, tested, value }) => :drifted(Drifted {
+      report,
+      change,
+      tolerance,
+      tested_value: tested,
+      value,
+      drift: if (tested, value) is (some(from), some(to)) { drift.between(from, to) } else { none },
+    })
+  }
+}

@@ -1,0 +1,74 @@
+import keys { KeyChecks }
+import server/scenarios
+import ./scene { design, file, mass, server_keys, with_base_model }
+
+with scenarios
+with Keys, KeyChecks = server_keys()
+
+test "a variant borrows what it can, and is told the change behind its gap" {
+  with_base_model((eve, cam) => {
+    design(eve, "B", "A", `{"feature":"color"},{"feature":"radio","note":"New module"}`)
+    design(eve, "C", "B", `{"feature":"color"}`)
+    file(cam, "R1", "A", ["drop", "emissions"])
+
+    shown = eve.get("/variants/C/coverage")
+    expect shown.json_at("covered")
+      == `[{"requirement":"drop","report":{"name":"R1","tested":"A"}}]`
+    expect shown.int_at("gaps.size") == 1 and shown.text_at("gaps.0.requirement") == "emissions"
+    expect shown.text_at("gaps.0.cause.kind") == "invalidated"
+    expect shown.text_at("gaps.0.cause.change.variant") == "B"
+    expect shown.text_at("gaps.0.cause.change.note") == "New module"
+
+    file(cam, "R2", "B")
+    file(cam, "R3", "B")
+    expect eve.get("/variants/C/coverage").text_at("covered.1.report.name") == "R3"
+  })
+}
+
+test "a gap from drift shows all of it, and the step that crossed the limit" {
+  with_base_model((eve, cam) => {
+    design(eve, "B", "A", mass("95"))
+    design(eve, "C", "B", mass("94.999999"))
+    design(eve, "D", "C", mass("92.5"))
+    file(cam, "R1", "A")
+    expect eve.get("/variants/B/coverage?requirement=emissions").int_at("gaps.size") == 0
+
+    shown = eve.get("/variants/D/coverage?requirement=emissions")
+    expect shown.text_at("gaps.0.cause.kind") == "drifted"
+    expect shown.text_at("gaps.0.cause.change.variant") == "C"
+    expect shown.json_at("gaps.0.cause.tested_value") == "100.000000"
+    expect shown.json_at("gaps.0.cause.value") == "92.500000"
+    expect shown.json_at("gaps.0.cause.drift") == "-7.500000"
+  })
+}
+
+test "a value that the tested model lacks is a gap with no drift to show" {
+  with_base_model((eve, cam) => {
+    design(eve, "Y", none)
+    design(eve, "Z", "Y", mass("1"))
+    file(cam, "R1", "Y")
+
+    shown = eve.get("/variants/Z/coverage?requirement=emissions")
+    expect shown.text_at("gaps.0.cause.kind") == "drifted"
+    expect not shown.body.contains(`"tested_value"`) and not shown.body.contains(`"drift"`)
+  })
+}
+
+test "a report is no evidence for another family or another requirement" {
+  with_base_model((eve, cam) => {
+    design(eve, "Z", none, mass("100"))
+    file(cam, "R1", "A", ["drop"])
+    file(cam, "R2", "Z", ["emissions"])
+    expect eve.get("/variants/Z/coverage").json_at("gaps")
+      == `[{"requirement":"drop","cause":{"kind":"no_report"}}]`
+  })
+}
+
+test "asking about something unknown is an error, and never a clean result" {
+  with_base_model((eve, _) => {
+    expect eve.get("/variants/B/coverage").status() == 404
+    expect eve.get("/variants/A/coverage?requirement=drop&requirement=fire").status() == 400
+    expect eve.get("/variants/A/coverage?requirement=drop&requirement=drop").int_at("gaps.size")
+      == 1
+  })
+}

@@ -1,0 +1,41 @@
+// Reads from the database what the rules work on.
+import sql { Row }
+import server/db { Tx }
+import ./access
+import ./drift { Amount }
+import ./evidence { Report }
+import ./family { Change, Family, Model, Variant }
+
+data VariantRow is Row { name: Text, parent: Model? }
+data ChangeRow is Row { model: Model, id: Int, feature: Text, value: Amount? }
+
+pub fn family_of(edit tx: Tx, base: Str) -> Family {
+  rows = tx.all<VariantRow>("""
+    select child.name, parent.position as parent
+    from {access.variants()} child left join {access.variants()} parent on parent.name = child.parent
+    where child.family = {base} order by child.position
+    """)
+  changes = tx.all<ChangeRow>("""
+    select position as model, id, feature, value
+    from {access.changes()} join {access.variants()} on variant.name = design_change.variant
+    where family = {base} order by id
+    """)
+
+  var variants = rows.map(row => Variant { name: row.name, parent: row.parent, changes: Map() })
+  for row in changes {
+    variants[row.model].changes[row.feature] = Change { id: row.id, value: row.value }
+  }
+
+  Family { variants }
+}
+
+// Returns a family's reports for one requirement, newest first.
+pub fn reports_of(edit tx: Tx, base: Str, requirement: Str) -> List<Report> {
+  tx.all<Report>("""
+    select report.name, position as tested, false as is_withdrawn
+    from {access.passes()}
+      join {access.reports()} on report.name = pass.report
+      join {access.variants()} on variant.name = report.variant
+    where family = {base} and requirement = {requirement} order by filing_order desc
+    """)
+}
