@@ -115,3 +115,15 @@ Passes is tables.Shared { name = "pass" }
 
 pub fn passes() -> sql.Rows<Passes> { Passes.rows().read_only() }
 pub fn passes_for(_: Compliance) -> sql.Writable<Passes, sql.Everyone> { Passes.rows() }
+
+pub type Approvals {}
+Approvals is tables.Shared { name = "approval" }
+
+pub fn approvals() -> sql.Rows<Approvals> { Approvals.rows().read_only() }
+pub fn approvals_for(_: Compliance) -> sql.Writable<Approvals, sql.Everyone> { Approvals.rows() }
+
+pub type Events {}
+Events is tables.Shared { name = "approval_event" }
+
+pub fn events() -> sql.Rows<Events> { Events.rows().read_only() }
+pub fn events_for(_: Compliance) -> sql.Writable<Events, sql.Everyone> { Events.rows() }

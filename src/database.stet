@@ -89,5 +89,32 @@ pub Migrations is db.Schema {
         create index pass_by_requirement on pass (requirement)
         """,
     ),
+    db.step(
+      "create_approval",
+      """
+        create table approval (
+          id bigserial primary key,
+          variant text not null references variant,
+          requirement text not null references requirement,
+          report text,
+          status text not null generated always as
+            (case when report is null then 'reopened' else 'approved' end) stored,
+          unique (variant, requirement),
+          foreign key (report, requirement) references pass);
+        create index approval_by_requirement on approval (requirement);
+        create index approval_by_report on approval (report);
+        create table approval_event (
+          id bigserial primary key,
+          approval bigint not null references approval,
+          step text not null check (step in ('approved', 'moved', 'reopened')),
+          report text references report,
+          revision integer not null,
+          reason text,
+          recorded_by text not null references account,
+          recorded_at timestamptz not null default now(),
+          check ((report is null) = (step = 'reopened')));
+        create index approval_event_by_approval on approval_event (approval)
+        """,
+    ),
   ]
 }

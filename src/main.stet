@@ -10,6 +10,7 @@ import server/db { Db, Tx }
 import server/http
 import ./access { Role }
 import ./accounts
+import ./approvals
 import ./coverage
 import ./database
 import ./features
@@ -18,7 +19,7 @@ import ./requirements
 import ./variants
 
 fn add_routes(edit router: http.Router<Text>) {
-  // Everything that's added has a unique name, so a repeated request can't add it twice.
+  // Everything that's added has a unique key, so a repeated request can't add it twice.
   router.ignore_idempotency_keys()
 
   accounts.add_routes(edit router)
@@ -27,6 +28,7 @@ fn add_routes(edit router: http.Router<Text>) {
   requirements.add_routes(edit router)
   reports.add_routes(edit router)
   coverage.add_routes(edit router)
+  approvals.add_routes(edit router)
   router.health("/healthz", () => true)
 }
 

@@ -79,3 +79,13 @@ pub fn try_to_file(staff: TestClient, name: Str, variant: Str, passed: List<Text
 pub fn file(staff: TestClient, name: Str, variant: Str, passed: List<Text> = ["emissions"]) {
   expect try_to_file(staff, name, variant, passed).status() == 201
 }
+
+pub fn try_to_approve(staff: TestClient, variant: Str, requirement: Str = "emissions") -> Reply {
+  body = json.object().put("variant", variant).put("requirement", requirement)
+  staff.post("/approvals", body.finish())
+}
+
+// Returns the approval's id.
+pub fn sign_off(staff: TestClient, variant: Str, requirement: Str = "emissions") -> Int {
+  try_to_approve(staff, variant, requirement).int_at("id")
+}

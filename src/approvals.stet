@@ -1,0 +1,92 @@
+// Compliance staff approve a variant for a requirement, on the evidence that the service finds.
+import error
+import format
+import json { Json }
+import sql { Row }
+import server/db { Page, Tx }
+import server/http { Created }
+import server/owned { Wanted }
+import server/verbs { Verbs }
+import ./access { Compliance, Reader }
+import ./carry { Reach }
+import ./evidence
+import ./load
+import ./names { Name }
+import ./requirements
+import ./variants
+
+pub fn add_routes(edit router: http.Router<Text>) {
+  router.read("GET /approvals", list_approvals)
+  router.query("GET /approvals/:id", show_approval)
+  router.change("POST /approvals", approve)
+}
+
+type Status = approved | reopened
+Status is Row
+
+// A reopened approval has no report.
+data Approval is Json, Row {
+  id: Int,
+  variant: Text,
+  requirement: Text,
+  status: Status,
+  report: Text?,
+}
+
+type Step = approved | moved | reopened
+Step is Row
+
+// `report` is the evidence after this step, and `revision` is the requirement's at the time.
+data Event is Json, Row {
+  step: Step,
+  report: Text?,
+  revision: Int,
+  reason: Text?,
+  recorded_by: Text,
+  recorded_at: Moment,
+}
+
+data WithHistory is Json { approval: format.Flat<Approval>, history: List<Event> }
+data Filter is http.Query { variant: Name?, status: Status? }
+
+fn list_approvals(_: Reader, filter: Filter, paging: Wanted<100>) -> Page<Approval> {
+  var rows = access.approvals()
+  if filter.variant is some(variant) { rows = rows.where("variant = {variant}") }
+  if filter.status is some(status) { rows = rows.where("status = {status}") }
+  db.page<Approval>(rows, "id", paging.page())
+}
+
+fn show_approval(_: Reader, edit tx: Tx, id: Int) -> WithHistory { with_history(edit tx, id) }
+
+fn with_history(edit tx: Tx, id: Int) -> WithHistory {
+  approval = error.found(tx.find<Approval>(access.approvals(), id))
+  history = tx.all<Event>("select * from {access.events()} where approval = {id} order by id")
+  WithHistory { approval: format.Flat(approval), history }
+}
+
+data NewApproval is Json { variant: Name, requirement: Name }
+
+// This also approves again one that has been reopened.
+fn approve(staff: Compliance, edit tx: Tx, new: NewApproval) -> Created<WithHistory> {
+  place = variants.named_in(edit tx, "variant", new.variant)
+  requirement = requirements.named_in(edit tx, "requirement", new.requirement)
+  models = load.family_of(edit tx, place.family)
+  reports = load.reports_of(edit tx, place.family, requirement.name)
+  report = evidence.find(Reach(models, requirement.rule.value), reports, place.position)
+    else fail error.conflict("No report covers that variant.", code: "not_covered")
+
+  id = tx.execute_one<Int>("""
+    insert into {access.approvals_for(staff)} (variant, requirement, report)
+    values ({new.variant}, {new.requirement}, {report.name})
+    on conflict (variant, requirement) do update set report = excluded.report
+      where approval.report is null
+    returning id
+    """)
+    else fail error.conflict("It's already approved.", code: "already_approved")
+  tx.execute("""
+    insert into {access.events_for(staff)} (approval, step, report, revision, recorded_by)
+    values ({id}, 'approved', {report.name}, {requirement.revision}, {staff.name})
+    """)
+
+  Created(with_history(edit tx, id))
+}
