@@ -127,3 +127,16 @@ Events is tables.Shared { name = "approval_event" }
 
 pub fn events() -> sql.Rows<Events> { Events.rows().read_only() }
 pub fn events_for(_: Compliance) -> sql.Writable<Events, sql.Everyone> { Events.rows() }
+
+// package.stet lets only recheck.stet call these.
+pub fn approvals_to_recheck() -> sql.Writable<Approvals, sql.Everyone> { Approvals.rows() }
+pub fn events_of_recheck() -> sql.Writable<Events, sql.Everyone> { Events.rows() }
+
+pub type Withdrawals {}
+Withdrawals is tables.Shared { name = "withdrawal" }
+
+pub fn withdrawals() -> sql.Rows<Withdrawals> { Withdrawals.rows().read_only() }
+
+pub fn withdrawals_for(_: Compliance) -> sql.Writable<Withdrawals, sql.Everyone> {
+  Withdrawals.rows()
+}

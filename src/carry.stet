@@ -108,8 +108,16 @@ pub fn Reach.sources_of(self, model: Model) -> List<Model> {
   @unbroken_line(model).filter(tested => @is_within_tolerances(tested, model))
 }
 
+pub fn Reach.extends(self, tested: Model, model: Model) -> Bool {
+  require model < @family.variants.size
+
+  claim result == carries(@family, @rule, tested, model)
+
+  @unbroken_line(model).has(tested) and @is_within_tolerances(tested, model)
+}
+
 // Returns the model and its ancestors, nearest first, as far as an invalidating change.
-pub fn Reach.unbroken_line(self, model: Model) -> List<Model> {
+fn Reach.unbroken_line(self, model: Model) -> List<Model> {
   require model < @family.variants.size
   claim every tested in result { tested <= model }
   claim every tested: Model {
@@ -132,7 +140,7 @@ pub fn Reach.unbroken_line(self, model: Model) -> List<Model> {
   line
 }
 
-pub fn Reach.is_within_tolerances(self, tested: Model, model: Model) -> Bool {
+fn Reach.is_within_tolerances(self, tested: Model, model: Model) -> Bool {
   require tested < @family.variants.size, model < @family.variants.size
   claim result == is_near(@family, @rule, tested, model)
 

@@ -116,5 +116,15 @@ pub Migrations is db.Schema {
         create index approval_event_by_approval on approval_event (approval)
         """,
     ),
+    db.step(
+      "create_withdrawal",
+      """
+        create table withdrawal (
+          report text primary key references report,
+          reason text not null,
+          recorded_by text not null references account,
+          recorded_at timestamptz not null default now())
+        """,
+    ),
   ]
 }

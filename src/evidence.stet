@@ -41,6 +41,28 @@ pub fn find_withdrawn(reach: Reach, reports: [Report], model: Model) -> Report? 
   reports.first_where(report => report.is_withdrawn and sources.has(report.tested))
 }
 
+// ## Approvals
+
+pub type Verdict = stands | moves(Report) | reopens
+
+// Decides what becomes of a model's approval, which rests on the report named `cited`.
+pub fn review(reach: Reach, reports: [Report], model: Model, cited: Str) -> Verdict {
+  require model < reach.family.variants.size
+
+  claim (result is :reopens) == not is_covered(reach, reports, model)
+  claim (result is :stands)
+    == any report in reports { report.name == cited and is_usable(reach, report, model) }
+  claim if result is :moves(report) { reports.has(report) and is_usable(reach, report, model) }
+
+  for report in reports {
+    if report.name == cited and not report.is_withdrawn and reach.extends(report.tested, model) {
+      return :stands
+    }
+  }
+
+  if find(reach, reports, model) is some(report) { :moves(report) } else { :reopens }
+}
+
 // ## Gaps
 
 // `report` would have carried further, but for the change to `feature` in the model `changed`.

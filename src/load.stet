@@ -32,10 +32,11 @@ pub fn family_of(edit tx: Tx, base: Str) -> Family {
 // Returns a family's reports for one requirement, newest first.
 pub fn reports_of(edit tx: Tx, base: Str, requirement: Str) -> List<Report> {
   tx.all<Report>("""
-    select report.name, position as tested, false as is_withdrawn
+    select report.name, position as tested, withdrawal.report is not null as is_withdrawn
     from {access.passes()}
       join {access.reports()} on report.name = pass.report
       join {access.variants()} on variant.name = report.variant
+      left join {access.withdrawals()} on withdrawal.report = report.name
     where family = {base} and requirement = {requirement} order by filing_order desc
     """)
 }

@@ -1,4 +1,4 @@
-// Compliance staff file test reports. Each says that one variant passed some requirements.
+// Compliance staff file and withdraw test reports. Each says that a variant passed some tests.
 import error
 import json { Json }
 import sql { Row }
@@ -8,6 +8,7 @@ import server/owned { Wanted }
 import server/verbs { Verbs }
 import ./access { Compliance, Reader }
 import ./names { Name, Note }
+import ./recheck { Affected, Trigger }
 import ./requirements
 import ./variants
 
@@ -15,6 +16,7 @@ pub fn add_routes(edit router: http.Router<Text>) {
   router.read("GET /reports", list_reports)
   router.query("GET /reports/:name", show_report)
   router.change("POST /reports", file_report)
+  router.change("POST /reports/:name/withdrawal", withdraw_report)
 }
 
 data FiledReport is Json, Row {
@@ -24,14 +26,20 @@ data FiledReport is Json, Row {
   note: Text?,
   recorded_by: Text,
   recorded_at: Moment,
+  withdrawn_by: Text?,
+  withdrawn_at: Moment?,
+  withdrawal_reason: Text?,
 }
 
 fn on_file() -> sql.Rows<FiledReport> {
   """
     select report.*,
       array(select requirement from {access.passes()} where pass.report = report.name order by 1)
-        as requirements
-    from {access.reports()}
+        as requirements,
+      withdrawal.recorded_by as withdrawn_by,
+      withdrawal.recorded_at as withdrawn_at,
+      withdrawal.reason as withdrawal_reason
+    from {access.reports()} left join {access.withdrawals()} on withdrawal.report = report.name
     """
 }
 
@@ -72,4 +80,23 @@ fn file_report(staff: Compliance, edit tx: Tx, new: NewReport) -> Created<FiledR
   }
 
   Created(find(edit tx, new.name))
+}
+
+data Withdrawal is Json { reason: Note }
+
+fn withdraw_report(staff: Compliance, edit tx: Tx, name: Name, withdrawal: Withdrawal) -> Affected {
+  report = find(edit tx, name)
+  added = tx.execute_and_count("""
+    insert into {access.withdrawals_for(staff)} (report, reason, recorded_by)
+    values ({name}, {withdrawal.reason}, {staff.name})
+    on conflict do nothing
+    """)
+  if added == 0 {
+    fail error.conflict("It's already withdrawn.", code: "already_withdrawn")
+  }
+
+  place = variants.find(edit tx, report.variant) else panic("a report's variant is a foreign key")
+  passed = requirements.all_named(edit tx, report.requirements)
+  trigger = Trigger { by: staff.name, reason: "Report {name} was withdrawn." }
+  recheck.approvals(edit tx, [place.family], passed, trigger)
 }

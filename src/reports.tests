@@ -1,6 +1,6 @@
 import keys { KeyChecks }
 import server/scenarios
-import ./scene { file, server_keys, try_to_file, with_base_model }
+import ./scene { file, server_keys, try_to_file, with_base_model, withdraw }
 
 with scenarios
 with Keys, KeyChecks = server_keys()
@@ -27,5 +27,18 @@ test "a report has to be a known variant's pass of known requirements" {
     failure = `{"name":"R1","variant":"A","requirements":["drop"],"passed":false}`
     expect cam.post("/reports", failure).status() == 400
     expect cam.get("/reports/R1").status() == 404
+  })
+}
+
+test "a withdrawn report stays on file, and is named in the gap that it leaves" {
+  with_base_model((eve, cam) => {
+    file(cam, "R1", "A")
+    expect withdraw(eve, "R1").status() == 403 and withdraw(cam, "R2").status() == 404
+    expect withdraw(cam, "R1").status() == 200
+    expect withdraw(cam, "R1").text_at("code") == "already_withdrawn"
+    expect try_to_file(cam, "R1", "A", ["emissions"]).status() == 409
+
+    expect eve.get("/reports/R1").text_at("withdrawal_reason") == "Bad calibration"
+    expect eve.get("/variants/A/coverage").text_at("gaps.1.withdrawn_report.name") == "R1"
   })
 }

@@ -44,6 +44,10 @@ pub fn named_in(edit tx: Tx, field: Str, name: Str) -> Requirement {
   find(edit tx, name) else fail names.bad_field(field, "isn't a known requirement")
 }
 
+pub fn all_named(edit tx: Tx, wanted: [Text]) -> List<Requirement> {
+  tx.all<Requirement>("select * from {in_force()} latest where name = any({wanted}) order by name")
+}
+
 // The requirements that a caller asks about. If it names none, that's all of them.
 pub data Selection is http.Query { requirement: List<Name> = [] }
 

@@ -89,3 +89,7 @@ pub fn try_to_approve(staff: TestClient, variant: Str, requirement: Str = "emiss
 pub fn sign_off(staff: TestClient, variant: Str, requirement: Str = "emissions") -> Int {
   try_to_approve(staff, variant, requirement).int_at("id")
 }
+
+pub fn withdraw(staff: TestClient, report: Str) -> Reply {
+  staff.post("/reports/{report}/withdrawal", `{"reason":"Bad calibration"}`)
+}

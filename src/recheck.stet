@@ -1,0 +1,78 @@
+// Keeps approvals on valid evidence. Any write that can take evidence away has to call this in the
+// same transaction.
+import json { Json }
+import sql { Row }
+import server/db { Tx }
+import ./access
+import ./carry { Reach }
+import ./evidence
+import ./family { Family, Model }
+import ./load
+import ./requirements { Requirement }
+
+// Who caused a recheck and how, for the approvals' histories.
+pub data Trigger { by: Text, reason: Text }
+
+// The ids of the approvals that lost their report.
+pub data Affected is Json { moved: List<Int> = [], reopened: List<Int> = [] }
+
+pub fn approvals(
+  edit tx: Tx,
+  bases: [Text],
+  requirements: [Requirement],
+  trigger: Trigger,
+) -> Affected {
+  var affected = Affected {}
+  for base in bases {
+    models = load.family_of(edit tx, base)
+    for requirement in requirements {
+      for report, ids in replacements(edit tx, base, models, requirement) {
+        replace_report(edit tx, ids, report, requirement.revision, trigger)
+        if report is none { affected.reopened.extend(ids) } else { affected.moved.extend(ids) }
+      }
+    }
+  }
+
+  affected.moved.sort()
+  affected.reopened.sort()
+  affected
+}
+
+data Standing is Row { id: Int, model: Model, report: Text }
+
+// Returns the approvals whose report is no longer usable, by the one that takes its place, if any.
+fn replacements(
+  edit tx: Tx,
+  base: Str,
+  models: Family,
+  requirement: Requirement,
+) -> Map<Text?, List<Int>> {
+  var replaced = Map<Text?, List<Int>>()
+  standing = tx.all<Standing>("""
+    select id, position as model, report
+    from {access.approvals()} join {access.variants()} on variant.name = approval.variant
+    where family = {base} and requirement = {requirement.name} and report is not null
+    """)
+  if standing.is_empty() { return replaced }
+
+  reach = Reach(models, requirement.rule.value)
+  reports = load.reports_of(edit tx, base, requirement.name)
+  for approval in standing {
+    match evidence.review(reach, reports, approval.model, approval.report) {
+      :stands => {}
+      :moves(report) => replaced.get_or_insert(report.name, []).push(approval.id)
+      :reopens => replaced.get_or_insert(none, []).push(approval.id)
+    }
+  }
+
+  replaced
+}
+
+fn replace_report(edit tx: Tx, ids: [Int], report: Text?, revision: Int, trigger: Trigger) {
+  step = if report is none { "reopened" } else { "moved" }
+  tx.execute("update {access.approvals_to_recheck()} set report = {report} where id = any({ids})")
+  tx.execute("""
+    insert into {access.events_of_recheck()} (approval, step, report, revision, reason, recorded_by)
+    select unnest({ids}::bigint[]), {step}, {report}, {revision}, {trigger.reason}, {trigger.by}
+    """)
+}

@@ -1,0 +1,68 @@
+import keys { KeyChecks }
+import tasks
+import server/scenarios
+import ./scene {
+  design, file, mass, server_keys, sign_off, try_to_approve, with_base_model, withdraw,
+}
+
+with scenarios
+with Keys, KeyChecks = server_keys()
+
+test "a withdrawal reopens just the approvals that have no other evidence" {
+  with_base_model((eve, cam) => {
+    design(eve, "B", "A", mass("104"))
+    design(eve, "C", "B", mass("108"))
+    file(cam, "RA", "A")
+    file(cam, "RB", "B", ["drop", "emissions"])
+    (a, b, c) = (sign_off(cam, "A"), sign_off(cam, "B"), sign_off(cam, "C"))
+    dropped = sign_off(cam, "B", "drop")
+
+    expect withdraw(cam, "RB").body == json.encode(Affected { moved: [b], reopened: [c, dropped] })
+    expect eve.get("/approvals/{a}").int_at("history.size") == 1
+
+    moved = eve.get("/approvals/{b}")
+    expect moved.text_at("status") == "approved" and moved.text_at("report") == "RA"
+    expect moved.text_at("history.1.step") == "moved"
+
+    reopened = eve.get("/approvals/{c}")
+    expect reopened.text_at("status") == "reopened" and reopened.text_at("history.0.report") == "RB"
+    expect reopened.text_at("history.1.reason") == "Report RB was withdrawn."
+  })
+}
+
+test "a reopened approval waits for a person, even once there's new evidence" {
+  with_base_model((_, cam) => {
+    file(cam, "R1", "A")
+    id = sign_off(cam, "A")
+    _ = withdraw(cam, "R1")
+    expect try_to_approve(cam, "A").text_at("code") == "not_covered"
+
+    file(cam, "R2", "A")
+    expect cam.get("/approvals/{id}").text_at("status") == "reopened"
+    expect sign_off(cam, "A") == id
+    expect cam.get("/approvals/{id}").text_at("history.2.report") == "R2"
+  })
+}
+
+test "an approval that races a withdrawal doesn't stand" {
+  with_base_model((_, cam) => {
+    file(cam, "R1", "A")
+    statuses = simulate(only: [], () => tasks.map_index(2, i => {
+      if i == 0 { withdraw(cam, "R1").status() } else { try_to_approve(cam, "A").status() }
+    }))
+
+    reopened = cam.get("/approvals?status=reopened").int_at("items.size")
+    expect statuses == [200, if reopened == 1 { 201 } else { 409 }]
+    expect cam.get("/approvals?status=approved").int_at("items.size") == 0
+  })
+}
+
+test "two reports that are withdrawn at once don't stand in for each other" {
+  with_base_model((_, cam) => {
+    for name in ["R0", "R1"] { file(cam, name, "A") }
+    id = sign_off(cam, "A")
+    statuses = simulate(only: [], () => tasks.map_index(2, i => withdraw(cam, "R{i}").status()))
+    expect statuses == [200, 200]
+    expect cam.get("/approvals/{id}").text_at("status") == "reopened"
+  })
+}
