@@ -16,6 +16,15 @@ pub data Trigger { by: Text, reason: Text }
 // The ids of the approvals that lost their report.
 pub data Affected is Json { moved: List<Int> = [], reopened: List<Int> = [] }
 
+pub fn families_approved_for(edit tx: Tx, requirement: Str) -> List<Text> {
+  tx.all<Text>("""
+    select distinct family
+    from {access.approvals()} join {access.variants()} on variant.name = approval.variant
+    where requirement = {requirement} and report is not null order by family
+    """)
+}
+
+// Rechecks the approvals for these requirements, in the families of these base models.
 pub fn approvals(
   edit tx: Tx,
   bases: [Text],

@@ -2,7 +2,8 @@ import keys { KeyChecks }
 import tasks
 import server/scenarios
 import ./scene {
-  design, file, mass, server_keys, sign_off, try_to_approve, with_base_model, withdraw,
+  design, emissions_rule, file, mass, server_keys, sign_off, try_to_approve, try_to_revise,
+  with_base_model, withdraw,
 }
 
 with scenarios
@@ -64,5 +65,39 @@ test "two reports that are withdrawn at once don't stand in for each other" {
     statuses = simulate(only: [], () => tasks.map_index(2, i => withdraw(cam, "R{i}").status()))
     expect statuses == [200, 200]
     expect cam.get("/approvals/{id}").text_at("status") == "reopened"
+  })
+}
+
+test "a stricter rule reopens what it no longer allows, in every family" {
+  with_base_model((eve, cam) => {
+    design(eve, "B", "A", mass("104"))
+    design(eve, "Y", none, mass("50"))
+    design(eve, "Z", "Y", mass("52"))
+    for base in ["A", "Y"] { file(cam, "R{base}", base) }
+    (a, b, z) = (sign_off(cam, "A"), sign_off(cam, "B"), sign_off(cam, "Z"))
+
+    revised = try_to_revise(cam, 1, emissions_rule.replace("5", "1"))
+    expect revised.json_at("approvals") == json.encode(Affected { reopened: [b, z] })
+    expect eve.get("/approvals/{a}").text_at("status") == "approved"
+    expect eve.get("/approvals/{z}").int_at("history.1.revision") == 2
+  })
+}
+
+test "an approval that races a stricter rule doesn't stand" {
+  with_base_model((eve, cam) => {
+    design(eve, "B", "A", mass("104"))
+    file(cam, "R1", "A")
+    stricter = emissions_rule.replace("5", "1")
+    statuses = simulate(only: [], () => tasks.map_index(2, i => {
+      if i == 0 {
+        try_to_revise(cam, 1, stricter).status()
+      } else {
+        try_to_approve(cam, "B").status()
+      }
+    }))
+
+    reopened = cam.get("/approvals?status=reopened").int_at("items.size")
+    expect statuses == [201, if reopened == 1 { 201 } else { 409 }]
+    expect cam.get("/approvals?status=approved").int_at("items.size") == 0
   })
 }

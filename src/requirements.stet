@@ -11,11 +11,14 @@ import ./access { Compliance, Reader }
 import ./carry { Rule }
 import ./features
 import ./names { Name, Note }
+import ./recheck { Affected, Trigger }
 
 pub fn add_routes(edit router: http.Router<Text>) {
   router.read("GET /requirements", list_requirements)
   router.query("GET /requirements/:name", show_requirement)
   router.change("POST /requirements", add_requirement)
+  router.query("GET /requirements/:name/revisions", list_revisions)
+  router.change("POST /requirements/:name/revisions", revise)
 }
 
 // A variant's coverage lists them all in one reply.
@@ -72,6 +75,11 @@ fn show_requirement(_: Reader, edit tx: Tx, name: Name) -> Requirement {
   error.found(find(edit tx, name))
 }
 
+fn list_revisions(_: Reader, edit tx: Tx, name: Name, paging: Wanted<100>) -> Page<Requirement> {
+  _ = error.found(find(edit tx, name))
+  tx.page<Requirement>(access.revisions().where("name = {name}"), "revision", paging.page())
+}
+
 data NewRequirement is Json { name: Name, title: Note, rule: Rule }
 
 fn add_requirement(staff: Compliance, edit tx: Tx, new: NewRequirement) -> Created<Requirement> {
@@ -85,6 +93,28 @@ fn add_requirement(staff: Compliance, edit tx: Tx, new: NewRequirement) -> Creat
   }
 
   Created(record_revision(staff, edit tx, new.name, 1, new.title, new.rule))
+}
+
+// `replaces` is the revision that the caller saw, so that nobody undoes another's edit unawares.
+data NewRevision is Json { replaces: Int, title: Note, rule: Rule }
+data Revised is Json { requirement: Requirement, approvals: Affected }
+
+fn revise(staff: Compliance, edit tx: Tx, name: Name, new: NewRevision) -> Created<Revised> {
+  current = error.found(find(edit tx, name)).revision
+  if new.replaces != current {
+    fail error.conflict("Revision {current} is the one in force.", code: "stale_revision")
+  }
+
+  next = current + 1
+  tx.must_change(
+    "update {access.requirements_for(staff)} set revision = {next} where name = {name}"
+  )
+  requirement = record_revision(staff, edit tx, name, next, new.title, new.rule)
+
+  bases = recheck.families_approved_for(edit tx, name)
+  trigger = Trigger { by: staff.name, reason: "Requirement {name} was revised." }
+  approvals = recheck.approvals(edit tx, bases, [requirement], trigger)
+  Created(Revised { requirement, approvals })
 }
 
 fn record_revision(

@@ -1,6 +1,7 @@
 import keys { KeyChecks }
+import tasks
 import server/scenarios
-import ./scene { define, emissions_rule, server_keys, try_to_define, with_team }
+import ./scene { define, emissions_rule, server_keys, try_to_define, try_to_revise, with_team }
 
 with scenarios
 with Keys, KeyChecks = server_keys()
@@ -32,5 +33,19 @@ test "a rule that's incomplete, or could never apply, is refused" {
     }
 
     expect cam.get("/requirements").int_at("items.size") == 0
+  })
+}
+
+test "of two revisions at once, one is refused, and the old rule stays on file" {
+  with_team((eve, cam) => {
+    define(cam, "emissions", emissions_rule)
+    stricter = emissions_rule.replace("5", "1")
+    expect try_to_revise(eve, 1, stricter).status() == 403
+    expect tasks.map_index(2, _ => try_to_revise(cam, 1, stricter).status()).sorted() == [201, 409]
+
+    revisions = eve.get("/requirements/emissions/revisions")
+    expect revisions.int_at("items.size") == 2
+    expect revisions.json_at("items.0.rule.tolerances.0.limit") == "5.000000"
+    expect revisions.json_at("items.1") == eve.get("/requirements/emissions").body
   })
 }
