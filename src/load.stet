@@ -23,6 +23,7 @@ pub fn family_of(edit tx: Tx, base: Str) -> Family {
 
   var variants = rows.map(row => Variant { name: row.name, parent: row.parent, changes: Map() })
   for row in changes {
+    // A correction comes later, and so replaces the variant's earlier change to that feature.
     variants[row.model].changes[row.feature] = Change { id: row.id, value: row.value }
   }
 

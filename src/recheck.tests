@@ -2,8 +2,8 @@ import keys { KeyChecks }
 import tasks
 import server/scenarios
 import ./scene {
-  design, emissions_rule, file, mass, server_keys, sign_off, try_to_approve, try_to_revise,
-  with_base_model, withdraw,
+  design, emissions_rule, file, mass, server_keys, sign_off, try_to_approve, try_to_correct,
+  try_to_revise, with_base_model, withdraw,
 }
 
 with scenarios
@@ -99,5 +99,18 @@ test "an approval that races a stricter rule doesn't stand" {
     reopened = cam.get("/approvals?status=reopened").int_at("items.size")
     expect statuses == [201, if reopened == 1 { 201 } else { 409 }]
     expect cam.get("/approvals?status=approved").int_at("items.size") == 0
+  })
+}
+
+test "a correction reopens the approvals of descendants that it cuts off" {
+  with_base_model((eve, cam) => {
+    design(eve, "B", "A", mass("101"))
+    design(eve, "C", "B")
+    file(cam, "R1", "A")
+    id = sign_off(cam, "C")
+
+    expect try_to_correct(eve, "B", mass("102")).json_at("approvals.reopened") == "[]"
+    overlooked = each(mass("110"), `{"feature":"radio"}`)
+    expect try_to_correct(eve, "B", overlooked).json_at("approvals.reopened") == "[{id}]"
   })
 }

@@ -49,6 +49,13 @@ pub fn design(engineer: TestClient, name: Str, parent: Str?, changes: Str = "") 
   expect engineer.post("/variants", body.finish()).status() == 201
 }
 
+pub fn try_to_correct(engineer: TestClient, name: Str, changes: Str) -> Reply {
+  engineer.post(
+    "/variants/{name}/corrections",
+    json.object().raw("changes", "[{changes}]").finish(),
+  )
+}
+
 pub const emissions_rule: Str =
   `{"invalidated_by":["radio"],"tolerances":[{"feature":"mass","limit":5,"kind":"absolute"}]}`
 

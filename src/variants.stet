@@ -13,16 +13,20 @@ import ./drift { Amount }
 import ./family { Model }
 import ./features
 import ./names { Name, Note }
+import ./recheck { Affected, Trigger }
+import ./requirements { Selection }
 
 pub fn add_routes(edit router: http.Router<Text>) {
   router.read("GET /variants", list_variants)
   router.query("GET /variants/:name", show_variant)
   router.change("POST /variants", add_variant)
+  router.change("POST /variants/:name/corrections", correct)
 }
 
 // A whole family is loaded to assess any of its variants.
 const max_family_size = 1_000
 const max_changes = 100
+const max_changes_with_corrections = 200
 
 // Where a variant is. A family is named for its base model.
 pub data Place is Row { family: Text, position: Model }
@@ -111,6 +115,34 @@ fn next_position(edit tx: Tx, base: Str) -> Int {
   }
 
   size
+}
+
+data Correction is Json { changes: NewChanges }
+data Corrected is Json { variant: Design, approvals: Affected }
+
+// Adds a change that was overlooked, or a value in place of a wrong one. Nothing is erased.
+fn correct(
+  engineer: Engineer,
+  edit tx: Tx,
+  name: Name,
+  correction: Correction,
+) -> Created<Corrected> {
+  place = error.found(find(edit tx, name))
+  if correction.changes.is_empty() { fail names.bad_field("changes", "can't be empty") }
+
+  record_changes(engineer, edit tx, name, correction.changes)
+  variant = design_of(edit tx, name)
+  if variant.changes.size > max_changes_with_corrections {
+    fail error.conflict(
+      "A variant has at most {max_changes_with_corrections} changes.",
+      code: "too_many_changes",
+    )
+  }
+
+  in_force = requirements.all_in(edit tx, Selection {})
+  trigger = Trigger { by: engineer.name, reason: "Variant {name} was corrected." }
+  approvals = recheck.approvals(edit tx, [place.family], in_force, trigger)
+  Created(Corrected { variant, approvals })
 }
 
 fn record_changes(engineer: Engineer, edit tx: Tx, variant: Str, changes: [NewChange]) {

@@ -1,7 +1,7 @@
 import keys { KeyChecks }
 import tasks
 import server/scenarios
-import ./scene { design, mass, server_keys, with_team }
+import ./scene { design, mass, server_keys, try_to_correct, with_team }
 
 with scenarios
 with Keys, KeyChecks = server_keys()
@@ -62,5 +62,18 @@ test "variants that are added at once all join the family" {
     design(eve, "A", none)
     _ = tasks.map_index(3, i => design(eve, "B{i}", "A"))
     expect eve.get("/variants?family=A").int_at("items.size") == 4
+  })
+}
+
+test "an engineer's correction is kept beside what it corrects" {
+  with_team((eve, cam) => {
+    design(eve, "A", none, mass("100"))
+    expect try_to_correct(cam, "A", mass("10")).status() == 403
+    expect try_to_correct(eve, "B", mass("10")).status() == 404
+    expect try_to_correct(eve, "A", "").status() == 400
+
+    corrected = try_to_correct(eve, "A", mass("10"))
+    expect corrected.json_at("variant.changes.0.value") == "100.000000"
+    expect corrected.json_at("variant.changes.1.value") == "10.000000"
   })
 }
