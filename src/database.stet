@@ -1,5 +1,6 @@
 // The tables, and the rules that the database keeps whichever route writes.
 import server/db
+import server/db_rules
 
 pub type Migrations {}
 
@@ -126,5 +127,26 @@ pub Migrations is db.Schema {
           recorded_at timestamptz not null default now())
         """,
     ),
+    db_rules.always(
+      "approval_has_standing_report",
+      "approval",
+      "not exists (select 1 from withdrawal where withdrawal.report = approval.report)",
+    ),
+
+    // The record only grows.
+    db_rules.on_update("variant_is_final", "variant", "false"),
+    db_rules.on_delete("variant_is_kept", "variant", "false"),
+    db_rules.on_update("design_change_is_final", "design_change", "false"),
+    db_rules.on_delete("design_change_is_kept", "design_change", "false"),
+    db_rules.on_update("revision_is_final", "revision", "false"),
+    db_rules.on_delete("revision_is_kept", "revision", "false"),
+    db_rules.on_update("report_is_final", "report", "false"),
+    db_rules.on_delete("report_is_kept", "report", "false"),
+    db_rules.on_update("pass_is_final", "pass", "false"),
+    db_rules.on_delete("pass_is_kept", "pass", "false"),
+    db_rules.on_update("withdrawal_is_final", "withdrawal", "false"),
+    db_rules.on_delete("withdrawal_is_kept", "withdrawal", "false"),
+    db_rules.on_update("approval_event_is_final", "approval_event", "false"),
+    db_rules.on_delete("approval_event_is_kept", "approval_event", "false"),
   ]
 }
