@@ -60,6 +60,21 @@ pub fn Family.ancestry_of(self, model: Model) -> List<Model> {
   line
 }
 
+// Returns the model and all that descend from it.
+pub fn Family.descendants_of(self, ancestor: Model) -> List<Model> {
+  claim every model in result { model < @variants.size and @descends(model, ancestor) }
+  claim every model in 0..@variants.size {
+    if @descends(model, ancestor) { result.has(model) }
+  }
+
+  var found = List<Model>()
+  for model in 0..@variants.size {
+    if @ancestry_of(model).has(ancestor) { found.push(model) }
+  }
+
+  found
+}
+
 // A model has its parent's value, unless it changes it.
 pub spec fn Family.value_in(self, model: Int, feature: Str) -> Amount? {
   decreases model

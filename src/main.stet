@@ -16,6 +16,7 @@ import ./database
 import ./features
 import ./reports
 import ./requirements
+import ./test_plans
 import ./variants
 
 fn add_routes(edit router: http.Router<Text>) {
@@ -29,6 +30,7 @@ fn add_routes(edit router: http.Router<Text>) {
   reports.add_routes(edit router)
   coverage.add_routes(edit router)
   approvals.add_routes(edit router)
+  test_plans.add_routes(edit router)
   router.health("/healthz", () => true)
 }
 

@@ -67,6 +67,11 @@ pub fn all_in(edit tx: Tx, selection: Selection) -> List<Requirement> {
   tx.all<Requirement>("select * from {rows} selected order by name")
 }
 
+pub fn page_in(edit tx: Tx, selection: Selection, wanted: db.PageRequest) -> Page<Requirement> {
+  rows = selected(edit tx, selection)
+  tx.page<Requirement>(rows, "name", wanted)
+}
+
 fn list_requirements(_: Reader, paging: Wanted<100>) -> Page<Requirement> {
   db.page<Requirement>(in_force(), "name", paging.page())
 }
