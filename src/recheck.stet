@@ -3,12 +3,17 @@
 import json { Json }
 import sql { Row }
 import server/db { Tx }
+import server/http
 import ./access
 import ./carry { Reach }
 import ./evidence
 import ./family { Family, Model }
 import ./load
 import ./requirements { Requirement }
+
+// For the routes that call this. Reopening every approval of the largest family takes about a
+// minute.
+pub const route_options: http.Options = http.Options { time_limit: 10m }
 
 // Who caused a recheck and how, for the approvals' histories.
 pub data Trigger { by: Text, reason: Text }

@@ -16,7 +16,9 @@ pub fn add_routes(edit router: http.Router<Text>) {
   router.read("GET /reports", list_reports)
   router.query("GET /reports/:name", show_report)
   router.change("POST /reports", file_report)
-  router.change("POST /reports/:name/withdrawal", withdraw_report)
+  router.with(recheck.route_options, group => {
+    group.change("POST /reports/:name/withdrawal", withdraw_report)
+  })
 }
 
 data FiledReport is Json, Row {

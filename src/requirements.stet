@@ -18,7 +18,9 @@ pub fn add_routes(edit router: http.Router<Text>) {
   router.query("GET /requirements/:name", show_requirement)
   router.change("POST /requirements", add_requirement)
   router.query("GET /requirements/:name/revisions", list_revisions)
-  router.change("POST /requirements/:name/revisions", revise)
+  router.with(recheck.route_options, group => {
+    group.change("POST /requirements/:name/revisions", revise)
+  })
 }
 
 // A variant's coverage lists them all in one reply.

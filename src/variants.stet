@@ -20,7 +20,9 @@ pub fn add_routes(edit router: http.Router<Text>) {
   router.read("GET /variants", list_variants)
   router.query("GET /variants/:name", show_variant)
   router.change("POST /variants", add_variant)
-  router.change("POST /variants/:name/corrections", correct)
+  router.with(recheck.route_options, group => {
+    group.change("POST /variants/:name/corrections", correct)
+  })
 }
 
 // A whole family is loaded to assess any of its variants.

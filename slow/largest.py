@@ -1,0 +1,85 @@
+#!/usr/bin/env python3
+"""Fills one family to the service's limits, and times each route on it. Takes a few minutes.
+
+Needs psql, the built program in PROGRAM, a free PORT and an empty database in DATABASE_URL.
+"""
+import os, subprocess, sys, time
+
+sys.path.insert(0, os.path.join(os.path.dirname(__file__), "..", "test"))
+from harness import call, hire, ok, server
+
+
+def names(prefix, count):
+    return [f"{prefix}{at:063}" for at in range(count)]
+
+
+def timed(label, token, path, body=None):
+    start = time.monotonic()
+    reply = ok(token, path, body)
+    print(f"{time.monotonic() - start:6.2f} s  {label}", flush=True)
+    return reply
+
+
+def sql(statement):
+    subprocess.run(["psql", "-q", os.environ["DATABASE_URL"], "-c", statement], check=True)
+
+
+NUMBERS, PARTS, TESTS, MODELS = names("n", 100), names("p", 100), names("t", 500), names("m", 1000)
+BASE, LAST, NOTE = MODELS[0], MODELS[-1], "x" * 500
+RULE = {
+    "invalidated_by": PARTS,
+    "tolerances": [{"feature": name, "limit": 10, "kind": "percent"} for name in NUMBERS[:20]],
+}
+
+
+def changes(value):
+    return [{"feature": name, "value": value, "note": NOTE} for name in NUMBERS]
+
+
+def fill(eve, cam):
+    """Makes one line of descent in which every report carries, which is the most work."""
+    for name in NUMBERS:
+        ok(cam, "/features", {"name": name, "unit": "g"})
+    for name in PARTS:
+        ok(cam, "/features", {"name": name})
+    for name in TESTS:
+        ok(cam, "/requirements", {"name": name, "title": NOTE, "rule": RULE})
+    for at, (parent, name) in enumerate(zip([None] + MODELS, MODELS)):
+        ok(eve, "/variants", {"name": name, "parent": parent, "changes": changes(10_000 + at)})
+    ok(eve, f"/variants/{LAST}/corrections", {"changes": changes(11_000)})
+
+    for token, path, body, code in [
+        (cam, "/requirements", {"name": "x", "title": "x", "rule": RULE}, "too_many_requirements"),
+        (eve, "/variants", {"name": "x", "parent": BASE, "changes": []}, "family_full"),
+        (eve, f"/variants/{LAST}/corrections", {"changes": changes(1)[:1]}, "too_many_changes"),
+    ]:
+        assert call(token, path, body)[1]["code"] == code
+
+
+with server():
+    eve, cam = hire("eve", "engineer"), hire("cam", "compliance")
+    fill(eve, cam)
+
+    plan = timed("a page of the test plan", eve, f"/variants/{BASE}/test-plan")
+    assert [item["tests"] for item in plan["items"]] == [[{"model": BASE, "closes": MODELS}]] * 100
+
+    for at in range(5):
+        ok(cam, "/reports", {"name": f"R{at}", "variant": BASE, "requirements": TESTS[at::5]})
+    assert len(timed("coverage", eve, f"/variants/{LAST}/coverage")["covered"]) == 500
+    timed("an approval", cam, "/approvals", {"variant": LAST, "requirement": TESTS[0]})
+
+    sql("""insert into approval (variant, requirement, report)
+           select name, requirement, report from variant, pass on conflict do nothing""")
+    ok(cam, "/reports", {"name": "spare", "variant": MODELS[500], "requirements": TESTS[::5]})
+    affected = timed("a withdrawal under 100,000 approvals", cam, "/reports/R0/withdrawal", {"reason": NOTE})
+    assert len(affected["moved"]) == len(affected["reopened"]) == 50_000
+
+    stricter = {"replaces": 1, "title": NOTE, "rule": {**RULE, "invalidated_by": NUMBERS}}
+    revised = timed("a revision", cam, f"/requirements/{TESTS[1]}/revisions", stricter)
+    assert len(revised["approvals"]["reopened"]) == 999
+
+    overlooked = {"changes": [{"feature": PARTS[-1]}]}
+    corrected = timed("a correction under 450,000 approvals", eve, f"/variants/{MODELS[1]}/corrections", overlooked)
+    assert len(corrected["approvals"]["reopened"]) == 399 * 999
+    assert len(timed("coverage with gaps", eve, f"/variants/{LAST}/coverage")["gaps"]) == 400
+    timed("a page of reopened approvals", eve, "/approvals?status=reopened")
