@@ -13,3 +13,17 @@
 5. Running the suggested tests closes every gap that was asked about.
 6. Only engineers record designs, and only compliance staff decide on rules, reports and approvals.
 7. The record is never rewritten: who did what stays on file, and a withdrawn report stays withdrawn.
+
+## Other rules
+- Drift that equals its limit is tolerable, in either direction. A feature with several tolerances has to meet them all.
+- A number that neither model has a value for hasn't drifted. If only the later one has it, that's a `drifted` gap with no `tested_value` or `drift`, until the tested model's record is corrected.
+- A change to a feature in `invalidated_by` counts even if it restates a value or undoes an earlier change.
+- Of several usable reports, the one on the nearest model is cited, and then the newest. An approval keeps its report for as long as that's usable.
+- A gap names one change: the latest invalidating one, or else the one that last crossed the rule's first broken tolerance.
+- A plan may suggest an ancestor of the variant that was asked about, or a model that's already covered. A tie goes to the newer model, and each gap is listed under just one test.
+- A reopened approval stays so until compliance staff approve it again, even if evidence returns. It keeps its id.
+- A correction can add a change or replace a value. It can't remove a change or give a variant another parent.
+- A repeated write gets 409, apart from a correction, which is recorded again, and a request about a token. The `idempotency-key` header is ignored.
+- A name has 1 to 64 ASCII letters, digits, `-`, `_` or `.`, and starts with a letter or digit. It has to be given exactly, and two names can't differ only in case.
+- A number has at most 9 digits before the point and 6 after. One that would need rounding is refused.
+- A family has at most 1,000 variants, and a variant 100 changes, or 200 with its corrections. There are at most 500 requirements, each with up to 100 invalidating features and 20 tolerances. A report has up to 100 requirements. A note, a title or a reason has up to 500 characters, and a unit 20.

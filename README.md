@@ -1,3 +1,97 @@
 # Borrowed Test Evidence
 
 An HTTP service on Postgres that follows device variants back through their design changes, to decide which earlier test reports still apply and what needs retesting.
+
+Engineers record each variant's parent and changes. Compliance staff say which changes invalidate each requirement's test, and how far each number may drift. They also file and withdraw reports, and approve variants.
+
+## Running it
+
+    stet build
+    export ADMIN_TOKEN=$(openssl rand -hex 16)
+    kit/bin/with-database tmp/main &
+
+That serves http://127.0.0.1:8080 on a development database, and needs Postgres 14 or later to be installed. To use your own database, set `DATABASE_URL` and run the program directly. It creates its tables, and several copies can share them. `HOST` and `PORT` say where it listens.
+
+## An example
+
+A lamp was tested at 100 g, and its drop test allows 5% of drift. Two steps of 3 g are too much.
+
+    get() { curl -s -H "Authorization: Bearer $1" "127.0.0.1:8080$2"; echo; }
+    post() { curl -s -H "Authorization: Bearer $1" "127.0.0.1:8080$2" --json "$3"; echo; }
+
+    post $ADMIN_TOKEN /accounts '{"name":"eve","role":"engineer"}'
+    post $ADMIN_TOKEN /accounts '{"name":"cam","role":"compliance"}'
+    EVE=$(post $ADMIN_TOKEN /accounts/eve/token '{}' | cut -d'"' -f4)
+    CAM=$(post $ADMIN_TOKEN /accounts/cam/token '{}' | cut -d'"' -f4)
+
+    post $CAM /features '{"name":"mass","unit":"g"}'
+    post $CAM /features '{"name":"case"}'
+    post $CAM /features '{"name":"color"}'
+    post $CAM /requirements '{"name":"drop","title":"Drop from 1 m","rule":
+      {"invalidated_by":["case"],"tolerances":[{"feature":"mass","limit":5,"kind":"percent"}]}}'
+
+    post $EVE /variants '{"name":"L1","changes":[{"feature":"mass","value":100}]}'
+    post $EVE /variants '{"name":"L2","parent":"L1","changes":[{"feature":"mass","value":103}]}'
+    post $EVE /variants '{"name":"L3","parent":"L2","changes":[{"feature":"mass","value":106,"note":"Larger battery"}]}'
+    post $EVE /variants '{"name":"L3-red","parent":"L3","changes":[{"feature":"color"}]}'
+    post $CAM /reports '{"name":"R-1","variant":"L1","requirements":["drop"]}'
+
+    get $EVE /variants/L2/coverage       # covered by R-1
+    get $EVE /variants/L3-red/coverage   # a gap: 6 g of drift, since L3's larger battery
+    get $EVE /variants/L1/test-plan      # test L3, which closes L3 and L3-red
+
+    post $CAM /approvals '{"variant":"L2","requirement":"drop"}'
+    post $CAM /reports/R-1/withdrawal '{"reason":"Bad calibration"}'   # {"moved":[],"reopened":[1]}
+
+## The API
+
+Send a token as `Authorization: Bearer …`. A `?` marks a field that may be left out.
+
+| Write | Role | Body |
+|-|-|-|
+| `POST /accounts` | admin | `name`, and a `role` of `engineer`, `compliance` or `admin` |
+| `POST` or `DELETE /accounts/:name/token` | admin | None. It replaces or ends the token |
+| `POST /features` | compliance | `name`, `unit?`. A feature with a unit is numeric |
+| `POST /requirements` | compliance | `name`, `title`, `rule` |
+| `POST /requirements/:name/revisions` | compliance | `replaces` (the revision in force), `title`, `rule` |
+| `POST /variants` | engineer | `name`, `parent?`, `changes` |
+| `POST /variants/:name/corrections` | engineer | `changes` that were overlooked, or had the wrong value |
+| `POST /reports` | compliance | `name`, `variant`, the `requirements` that it passed, `note?` |
+| `POST /reports/:name/withdrawal` | compliance | `reason` |
+| `POST /approvals` | compliance | `variant`, `requirement` |
+
+- **A change** has a `feature` and a `note?`. If the feature is numeric, it also has the new `value`, which descendants inherit.
+- **A rule** lists the features whose every change invalidates a report, in `invalidated_by`. Each of its `tolerances` has a `feature`, a `limit`, and a `kind` of `absolute` or `percent` (of the tested model's value).
+- **A withdrawal, a revision or a correction** rechecks approvals in the same transaction. Its reply has the ids of those that `moved` to another report, and of those that were `reopened`.
+
+| Read | Filters | Reply |
+|-|-|-|
+| `GET /variants/:name/coverage` | `requirement`, which may be repeated | `covered` and `gaps` |
+| `GET /variants/:name/test-plan` | The same | A page of requirements, each with the `tests` that would close the gaps of this variant and its descendants |
+| `GET /variants`, `/variants/:name` | `family` (the base model's name) | One variant comes with its changes |
+| `GET /reports`, `/reports/:name` | `variant` | |
+| `GET /approvals`, `/approvals/:id` | `variant`, and a `status` of `approved` or `reopened` | One approval comes with its `history` |
+| `GET /requirements`, `/requirements/:name`, `/requirements/:name/revisions` | | |
+| `GET /features`, `/accounts` | | |
+
+Any account can read, but only an admin can list accounts. `/healthz` needs no token. A page has up to 100 `items`, or `limit`. If it has a `next`, send that as `after` for more. A refusal has an `error`, and often a `code` or the `field` at fault.
+
+A gap's `cause` has one of these kinds. The gap also names any `withdrawn_report` that would have covered it.
+
+| `kind` | Meaning |
+|-|-|
+| `no_report` | Neither the variant nor an ancestor has a report that stands |
+| `invalidated` | The nearest `report` is cut off by this `change` |
+| `drifted` | This `change` took a number outside the `tolerance`. It has the nearest `report`, its `tested_value`, this variant's `value`, and the `drift` between them |
+
+## What's proved, and what's tested
+
+These are proved of the code that decides, for any family, rule and reports, whenever it gives an answer:
+- A variant is covered exactly when it or an ancestor has a report that isn't withdrawn, with no invalidating change since, and with every tolerance met between the tested model and this one. That comparison neither rounds nor overflows.
+- The change that's blamed for a gap lies between the tested model and the variant. The rule forbids it, or it took a number out of a tolerance that the variant is still outside. A gap has no change to blame only if its ancestry has no standing report.
+- An approval that's rechecked keeps its report exactly when that's still usable, is only moved to a usable one, and is reopened exactly when there's none.
+- A test plan lists every gap that was asked about and nothing that's covered, each under a model whose report would carry to it.
+
+The database checks at each commit that no approval rests on a withdrawn report, and that no variant, change, revision, report, withdrawal or step of an approval's history is edited or deleted.
+
+The rest is only tested: loading and saving rows, that the right approvals are rechecked, the replies, roles, races and crashes, which of several reports or changes is named, and that a plan has no needless test. Plans are greedy, so a shorter one may exist. Generated histories are compared with a plain version of the spec, and slow/largest.py times the costly routes at the limits in NOTES.md.
