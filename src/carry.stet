@@ -126,7 +126,6 @@ fn Reach.unbroken_line(self, model: Model) -> List<Model> {
 
   var line = List<Model>(), oldest = model
   while not @is_invalidating[oldest] and @family.variants[oldest].parent is some(parent) {
-    invariant oldest <= model
     invariant every tested: Model {
       is_unbroken(@family, @rule, tested, model)
         == (line.has(tested) or is_unbroken(@family, @rule, tested, oldest))

@@ -126,6 +126,7 @@ fn latest_invalidation(reach: Reach, report: Report, model: Model) -> Obstacle? 
 
   var changed = model
   while changed != report.tested {
+    // The walk stays on the line between the two models.
     invariant reach.family.descends(model, changed)
       and reach.family.descends(changed, report.tested)
     invariant is_unbroken(reach.family, reach.rule, report.tested, model)
@@ -160,6 +161,7 @@ fn first_broken_tolerance(reach: Reach, report: Report, model: Model) -> Obstacl
     // Go back to where the value last left the tolerance.
     var changed = model
     loop {
+      // The walk stays on the line between the two models.
       invariant reach.family.descends(model, changed)
         and reach.family.descends(changed, report.tested)
       invariant not is_tolerable(tolerance, drift.tested, values[changed])

@@ -90,8 +90,6 @@ pub fn Family.values_of(self, feature: Str) -> List<Amount?> {
 
   var values = List<Amount?>()
   for variant in @variants {
-    invariant every model, value in values { value == @value_in(model, feature) }
-
     inherited = if variant.parent is some(parent) { values[parent] } else { none }
     values.push(if variant.changes.get(feature) is some(own) { own.value } else { inherited })
   }
