@@ -1,6 +1,6 @@
 import keys { KeyChecks }
 import server/scenarios
-import ./scene { design, file, mass, server_keys, with_base_model }
+import ./scene { design, file, mass, server_keys, with_base_model, withdraw }
 
 with scenarios
 with Keys, KeyChecks = server_keys()
@@ -61,6 +61,37 @@ test "a report is no evidence for another family or another requirement" {
     file(cam, "R2", "Z", ["emissions"])
     expect eve.get("/variants/Z/coverage").json_at("gaps")
       == `[{"requirement":"drop","cause":{"kind":"no_report"}}]`
+  })
+}
+
+test "a gap names a withdrawn report only if that would have covered it" {
+  with_base_model((eve, cam) => {
+    design(eve, "B", "A", `{"feature":"radio"}`)
+    design(eve, "C", "B", mass("106"))
+    for name in ["D", "sibling"] { design(eve, name, "C") }
+    design(eve, "child", "D")
+
+    // The radio cuts A off from B, and B is too light for D.
+    for tested in ["A", "sibling", "child"] { file(cam, "R-{tested}", tested) }
+    file(cam, "R-drop", "D", ["drop"])
+    for name in ["A", "sibling", "child", "drop"] {
+      expect withdraw(cam, "R-{name}").status() == 200
+    }
+
+    bare_gap = `[{"requirement":"emissions","cause":{"kind":"no_report"}}]`
+    expect eve.get("/variants/B/coverage?requirement=emissions").json_at("gaps") == bare_gap
+
+    file(cam, "R-B", "B")
+    expect withdraw(cam, "R-B").status() == 200
+    expect eve.get("/variants/D/coverage?requirement=emissions").json_at("gaps") == bare_gap
+
+    for name in ["R-old", "R-new"] {
+      file(cam, name, "C")
+      expect withdraw(cam, name).status() == 200
+    }
+
+    expect eve.get("/variants/D/coverage?requirement=emissions").json_at("gaps.0.withdrawn_report")
+      == `{"name":"R-new","tested":"C"}`
   })
 }
 

@@ -48,4 +48,8 @@ pub fn Tolerance.allows(self, tested: Amount?, value: Amount?) -> Bool {
   }
 }
 
-pub fn between(tested: Amount, value: Amount) -> Number { value - tested }
+pub fn between(tested: Amount, value: Amount) -> Number {
+  claim tested.units + result.units == value.units
+
+  value - tested
+}

@@ -19,6 +19,11 @@ pub fn find(reach: Reach, reports: [Report], model: Model) -> Report? {
   require model < reach.family.variants.size
   claim (result is not none) == is_covered(reach, reports, model)
   claim if result is some(found) { reports.has(found) and is_usable(reach, found, model) }
+  claim if result is some(found) {
+    every report in reports {
+      if is_usable(reach, report, model) { report.tested <= found.tested }
+    }
+  }
 
   nearest_standing(reports, reach.sources_of(model))
 }
@@ -30,13 +35,29 @@ fn nearest_standing(reports: [Report], ancestors: [Model]) -> Report? {
     reports.has(found) and not found.is_withdrawn and ancestors.has(found.tested)
   }
 
+  claim if result is some(found) {
+    every report in reports {
+      if not report.is_withdrawn and ancestors.has(report.tested) { report.tested <= found.tested }
+    }
+  }
+
   among = Set.of(ancestors)
   standing = reports.filter(report => not report.is_withdrawn and among.has(report.tested))
   standing.min_by(report => -report.tested)
 }
 
+spec fn would_have_covered(reach: Reach, report: Report, model: Int) -> Bool {
+  report.is_withdrawn and is_usable(reach, Report { ..report, is_withdrawn: false }, model)
+}
+
 // Returns the first report that would cover the model if it hadn't been withdrawn.
 pub fn find_withdrawn(reach: Reach, reports: [Report], model: Model) -> Report? {
+  require model < reach.family.variants.size
+  claim (result is not none) == any report in reports { would_have_covered(reach, report, model) }
+  claim if result is some(found) {
+    reports.has(found) and would_have_covered(reach, found, model)
+  }
+
   sources = Set.of(reach.sources_of(model))
   reports.first_where(report => report.is_withdrawn and sources.has(report.tested))
 }
@@ -103,6 +124,16 @@ pub fn explain_gap(reach: Reach, reports: [Report], model: Model) -> Obstacle? {
       and not obstacle.report.is_withdrawn
       and is_intervening(reach.family, obstacle, model)
       and is_at_fault(reach, obstacle, model)
+  }
+
+  // It never blames a change that a nearer report has already tested.
+  claim if result is some(obstacle) {
+    every report in reports {
+      if not report.is_withdrawn and reach.family.descends(model, report.tested) {
+        report.tested <= obstacle.report.tested
+          and not reach.family.descends(report.tested, obstacle.changed)
+      }
+    }
   }
 
   claim if result is none and not is_covered(reach, reports, model) {
