@@ -9,6 +9,14 @@ pub data Suggestion { model: Model, closes: List<Model> }
 // A report on any of its `sources` would close it.
 data Gap { model: Model, sources: List<Model> }
 
+spec fn lists_none_under_two(suggestions: [Suggestion]) -> Bool {
+  every at, suggestion in suggestions {
+    every earlier in suggestions[..at] {
+      every model in suggestion.closes { not earlier.closes.has(model) }
+    }
+  }
+}
+
 // Returns tests that cover the `wanted` models for one requirement.
 pub fn suggest(reach: Reach, reports: [Report], wanted: [Model]) -> List<Suggestion> {
   require every model in wanted { model < reach.family.variants.size }
@@ -25,8 +33,44 @@ pub fn suggest(reach: Reach, reports: [Report], wanted: [Model]) -> List<Suggest
     }
   }
 
+  claim lists_none_under_two(result)
+
+  // Nobody pays for a test that could be left out: each closes a gap that no other would.
+  claim every at, suggestion in result {
+    any model in suggestion.closes {
+      every other_at, other in result {
+        other_at == at or not carries(reach.family, reach.rule, other.model, model)
+      }
+    }
+  }
+
   gaps = gaps_among(reach, reports, wanted)
   share_out(gaps, without_spares(gaps, choose_greedily(gaps, reach.family.variants.size)))
+}
+
+spec fn has_passed_all(reports: [Report], suggestions: [Suggestion]) -> Bool {
+  every suggestion in suggestions {
+    any report in reports {
+      report.tested == suggestion.model and not report.is_withdrawn
+    }
+  }
+}
+
+// Once each suggested model has a report, none of the wanted models has a gap.
+pub proof fn following_a_plan_leaves_no_gap(
+  reach: Reach,
+  before: [Report],
+  after: [Report],
+  wanted: [Model],
+) {
+  require every model in wanted { model < reach.family.variants.size }
+  require every report in before { after.has(report) }
+
+  claim if suggest(reach, before, wanted) returns suggestions {
+    if has_passed_all(after, suggestions) {
+      every model in wanted { is_covered(reach, after, model) }
+    }
+  }
 }
 
 fn gaps_among(reach: Reach, reports: [Report], wanted: [Model]) -> List<Gap> {
@@ -41,7 +85,9 @@ fn gaps_among(reach: Reach, reports: [Report], wanted: [Model]) -> List<Gap> {
   }
 
   claim every gap in result {
-    every source in gap.sources { carries(reach.family, reach.rule, source, gap.model) }
+    every source: Model {
+      gap.sources.has(source) == carries(reach.family, reach.rule, source, gap.model)
+    }
   }
 
   tested = Set.of(reports.filter(report => not report.is_withdrawn).map(report => report.tested))
@@ -62,12 +108,29 @@ spec fn closes_all(gaps: [Gap], chosen: [Model]) -> Bool {
   }
 }
 
+spec fn is_needed(gaps: [Gap], chosen: [Model], model: Model) -> Bool {
+  any gap in gaps {
+    gap.sources.has(model)
+      and every other in chosen { other == model or not gap.sources.has(other) }
+  }
+}
+
 // Finding the very fewest tests is set cover, so this takes the most useful model each time.
 fn choose_greedily(gaps: [Gap], family_size: Size) -> List<Model> {
+  proved require every gap in gaps { gap.sources.has(gap.model) }
+
   claim closes_all(gaps, result)
+  claim result.all_distinct(model => model)
+  claim terminates
 
   var open = copy gaps, chosen = List<Model>()
   while not open.is_empty() {
+    decreases open.size
+    invariant chosen.all_distinct(model => model)
+    invariant every gap in open {
+      gap.sources.has(gap.model) and every model in chosen { not gap.sources.has(model) }
+    }
+
     invariant every gap in gaps {
       open.has(gap) or any model in chosen { gap.sources.has(model) }
     }
@@ -82,17 +145,37 @@ fn choose_greedily(gaps: [Gap], family_size: Size) -> List<Model> {
 
 // A tie goes to the newer model, which is likelier to be still made and closer to those to come.
 fn most_useful(gaps: [Gap], family_size: Size) -> Model {
+  proved require any gap in gaps { not gap.sources.is_empty() }
+
+  claim any gap in gaps { gap.sources.has(result) }
+
+  counts = gaps_closed_by_each(gaps, family_size)
+  var best = 0
+  for model, count in counts {
+    invariant every earlier in 0..model { counts[earlier] <= counts[best] }
+
+    if count >= counts[best] { best = model }
+  }
+
+  best
+}
+
+fn gaps_closed_by_each(gaps: [Gap], family_size: Size) -> List<Int> {
+  claim result.size == family_size
+  claim every gap in gaps {
+    every source in gap.sources { source < family_size and result[source] > 0 }
+  }
+
+  claim every model, count in result {
+    count == 0 or (count > 0 and any gap in gaps { gap.sources.has(model) })
+  }
+
   var counts = List.filled(family_size, 0)
   for gap in gaps {
     for source in gap.sources { counts[source] += 1 }
   }
 
-  var best = 0
-  for model, count in counts {
-    if count >= counts[best] { best = model }
-  }
-
-  best
+  counts
 }
 
 // An early choice may turn out to close nothing that the later ones don't.
@@ -100,9 +183,18 @@ fn without_spares(gaps: [Gap], chosen: [Model]) -> List<Model> {
   proved require closes_all(gaps, chosen)
 
   claim closes_all(gaps, result)
+  claim every model in result { is_needed(gaps, result, model) }
+  claim if chosen.all_distinct(model => model) { result.all_distinct(model => model) }
 
   var kept = Set.of(chosen)
-  for model in chosen {
+  for at, model in chosen {
+    invariant every done in chosen[..at] {
+      not kept.has(done) or any gap in gaps {
+        gap.sources.has(done)
+          and every other in gap.sources { other == done or not kept.has(other) }
+      }
+    }
+
     invariant every gap in gaps {
       any source in gap.sources { kept.has(source) }
     }
@@ -123,6 +215,17 @@ fn without_spares(gaps: [Gap], chosen: [Model]) -> List<Model> {
 fn share_out(gaps: [Gap], chosen: [Model]) -> List<Suggestion> {
   proved require closes_all(gaps, chosen)
 
+  proved require every gap in gaps {
+    every other in gaps {
+      if other.model == gap.model {
+        every source in gap.sources { other.sources.has(source) }
+      }
+    }
+  }
+
+  claim result.size == chosen.size
+    and every at, suggestion in result { suggestion.model == chosen[at] }
+  claim lists_none_under_two(result)
   claim every gap in gaps {
     any suggestion in result { suggestion.closes.has(gap.model) }
   }
@@ -141,6 +244,11 @@ fn share_out(gaps: [Gap], chosen: [Model]) -> List<Suggestion> {
 
     invariant every gap in gaps {
       open.has(gap) or any suggestion in suggestions { suggestion.closes.has(gap.model) }
+    }
+
+    invariant lists_none_under_two(suggestions)
+    invariant every gap in open {
+      every suggestion in suggestions { not suggestion.closes.has(gap.model) }
     }
 
     closes = open.filter(gap => gap.sources.has(model)).map(gap => gap.model)
