@@ -85,6 +85,8 @@ pub type Reach {
   }
 
 pub fn Reach.new(family: Family, rule: Rule) -> Reach {
+  claim never panics
+  claim terminates
   claim identical(result.family, family) and identical(result.rule, rule)
 
   Reach {

@@ -17,6 +17,8 @@ pub spec fn is_covered(reach: Reach, reports: [Report], model: Int) -> Bool {
 // Returns the usable report on the nearest model. If that has several, it's the first one.
 pub fn find(reach: Reach, reports: [Report], model: Model) -> Report? {
   require model < reach.family.variants.size
+  claim never panics
+  claim terminates
   claim (result is not none) == is_covered(reach, reports, model)
   claim if result is some(found) { reports.has(found) and is_usable(reach, found, model) }
   claim if result is some(found) {
@@ -53,6 +55,8 @@ spec fn would_have_covered(reach: Reach, report: Report, model: Int) -> Bool {
 // Returns the first report that would cover the model if it hadn't been withdrawn.
 pub fn find_withdrawn(reach: Reach, reports: [Report], model: Model) -> Report? {
   require model < reach.family.variants.size
+  claim never panics
+  claim terminates
   claim (result is not none) == any report in reports { would_have_covered(reach, report, model) }
   claim if result is some(found) {
     reports.has(found) and would_have_covered(reach, found, model)
@@ -69,6 +73,8 @@ pub type Verdict = stands | moves(Report) | reopens
 // Decides what becomes of a model's approval, which rests on the report named `cited`.
 pub fn review(reach: Reach, reports: [Report], model: Model, cited: Str) -> Verdict {
   require model < reach.family.variants.size
+  claim never panics
+  claim terminates
 
   claim (result is :reopens) == not is_covered(reach, reports, model)
   claim (result is :stands)
@@ -119,6 +125,8 @@ spec fn is_at_fault(reach: Reach, obstacle: Obstacle, model: Int) -> Bool {
 // there's no such report, and so no change to blame.
 pub fn explain_gap(reach: Reach, reports: [Report], model: Model) -> Obstacle? {
   require model < reach.family.variants.size
+  claim never panics
+  claim terminates
   claim if result is some(obstacle) {
     reports.has(obstacle.report)
       and not obstacle.report.is_withdrawn

@@ -20,6 +20,7 @@ spec fn lists_none_under_two(suggestions: [Suggestion]) -> Bool {
 // Returns tests that cover the `wanted` models for one requirement.
 pub fn suggest(reach: Reach, reports: [Report], wanted: [Model]) -> List<Suggestion> {
   require every model in wanted { model < reach.family.variants.size }
+  claim terminates
 
   claim every model in wanted {
     is_covered(reach, reports, model) or any suggestion in result { suggestion.closes.has(model) }
