@@ -148,5 +148,23 @@ pub Migrations is db.Schema {
     db_rules.on_delete("withdrawal_is_kept", "withdrawal", "false"),
     db_rules.on_update("approval_event_is_final", "approval_event", "false"),
     db_rules.on_delete("approval_event_is_kept", "approval_event", "false"),
+
+    // Nor can it be given another meaning, by editing what it refers to.
+    db_rules.on_update("feature_is_final", "feature", "false"),
+    db_rules.on_delete("feature_is_kept", "feature", "false"),
+    db_rules.on_update(
+      "approval_keeps_its_subject",
+      "approval",
+      "new.id = old.id and new.variant = old.variant and new.requirement = old.requirement",
+    ),
+    db_rules.on_delete("approval_is_kept", "approval", "false"),
+    db_rules.always(
+      "latest_revision_is_in_force",
+      "requirement",
+      """
+        requirement.revision =
+          (select max(filed.revision) from revision filed where filed.name = requirement.name)
+        """,
+    ),
   ]
 }

@@ -3,10 +3,14 @@ import keys { KeyChecks }
 import sql
 import server/scenarios
 import server/test_db
-import ./scene { design, file, server_keys, sign_off, with_base_model, withdraw }
+import ./scene {
+  design, emissions_rule, file, server_keys, sign_off, try_to_revise, with_base_model, withdraw,
+}
 
 with scenarios
 with Keys, KeyChecks = server_keys()
+
+const accepted: Str = "it wasn't refused"
 
 // Returns why the database refused the statement.
 fn refusal_of(statement: Sql) -> Text {
@@ -16,7 +20,7 @@ fn refusal_of(statement: Sql) -> Text {
     }
   }
 
-  "it wasn't refused"
+  accepted
 }
 
 test "the database refuses a withdrawal that leaves an approval resting on the report" {
@@ -49,5 +53,59 @@ test "the database refuses to rewrite the record" {
     expect refusal_of("delete from pass").contains("pass_is_kept")
     expect refusal_of("delete from withdrawal").contains("withdrawal_is_kept")
     expect refusal_of("delete from approval_event").contains("approval_event_is_kept")
+  })
+}
+
+test "the database refuses to change what the record refers to" {
+  with_base_model((eve, cam) => {
+    design(eve, "B", "A")
+    file(cam, "R1", "A", ["drop", "emissions"])
+    _ = sign_off(cam, "A")
+
+    expect refusal_of("update approval set variant = 'B'").contains("approval_keeps_its_subject")
+    expect refusal_of("update approval set requirement = 'drop'")
+      .contains("approval_keeps_its_subject")
+    expect refusal_of("update feature set unit = 'kg' where name = 'mass'")
+      .contains("feature_is_final")
+
+    // Only a rule's JSON names the radio, so no foreign key keeps it.
+    expect refusal_of("update feature set name = 'x' where name = 'radio'")
+      .contains("feature_is_final")
+    expect refusal_of("delete from feature where name = 'radio'").contains("feature_is_kept")
+
+    expect refusal_of("update account set name = 'x' where name = 'eve'")
+      .contains("recorded_by_fkey")
+    expect refusal_of("delete from account where name = 'cam'").contains("recorded_by_fkey")
+  })
+}
+
+test "the database keeps a requirement's latest revision in force" {
+  with_base_model((_, cam) => {
+    expect try_to_revise(cam, 1, emissions_rule).status() == 201
+    rule = "latest_revision_is_in_force"
+    expect refusal_of("update requirement set revision = 1").contains(rule)
+    expect refusal_of("update requirement set revision = revision + 1").contains(rule)
+    expect refusal_of("""
+      insert into revision select name, 3, title, rule, 'cam' from revision where revision = 2
+      """)
+      .contains(rule)
+  })
+}
+
+test "a report or an approval can't be deleted, even if nothing refers to it" {
+  with_base_model((_, cam) => {
+    file(cam, "R1", "A")
+    expect cam.delete("/reports/R1").status() == 405
+    expect refusal_of("delete from report").contains("pass_report_fkey")
+    expect refusal_of("truncate report cascade") != accepted  // This refusal names no rule.
+    expect cam.get("/reports/R1").status() == 200
+
+    expect refusal_of("insert into report (name, variant, recorded_by) values ('R2', 'A', 'cam')")
+      == accepted
+    expect refusal_of("delete from report where name = 'R2'").contains("report_is_kept")
+
+    expect refusal_of("insert into approval (variant, requirement) values ('A', 'drop')")
+      == accepted
+    expect refusal_of("delete from approval").contains("approval_is_kept")
   })
 }
