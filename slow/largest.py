@@ -44,9 +44,10 @@ def fill(eve, cam):
         ok(cam, "/features", {"name": name})
     for name in TESTS:
         ok(cam, "/requirements", {"name": name, "title": NOTE, "rule": RULE})
-    for at, (parent, name) in enumerate(zip([None] + MODELS, MODELS)):
+    for at, (parent, name) in enumerate(zip([None] + MODELS, MODELS[:-1])):
         ok(eve, "/variants", {"name": name, "parent": parent, "changes": changes(10_000 + at)})
-    ok(eve, f"/variants/{LAST}/corrections", {"changes": changes(11_000)})
+    timed("a variant", eve, "/variants", {"name": LAST, "parent": MODELS[-2], "changes": changes(10_999)})
+    timed("a correction under no approvals", eve, f"/variants/{LAST}/corrections", {"changes": changes(11_000)})
 
     for token, path, body, code in [
         (cam, "/requirements", {"name": "x", "title": "x", "rule": RULE}, "too_many_requirements"),
@@ -70,11 +71,18 @@ with server():
 
     sql("""insert into approval (variant, requirement, report)
            select name, requirement, report from variant, pass on conflict do nothing""")
+    harmless = {"changes": changes(10_001)}
+    corrected = timed("a correction that leaves 500,000 approvals standing", eve, f"/variants/{MODELS[2]}/corrections", harmless)
+    assert corrected["approvals"] == {"moved": [], "reopened": []}
+
     ok(cam, "/reports", {"name": "spare", "variant": MODELS[500], "requirements": TESTS[::5]})
     affected = timed("a withdrawal under 100,000 approvals", cam, "/reports/R0/withdrawal", {"reason": NOTE})
     assert len(affected["moved"]) == len(affected["reopened"]) == 50_000
 
-    stricter = {"replaces": 1, "title": NOTE, "rule": {**RULE, "invalidated_by": NUMBERS}}
+    revised = timed("a revision that leaves its approvals standing", cam, f"/requirements/{TESTS[1]}/revisions", {"replaces": 1, "title": NOTE, "rule": RULE})
+    assert revised["approvals"] == {"moved": [], "reopened": []}
+
+    stricter = {"replaces": 2, "title": NOTE, "rule": {**RULE, "invalidated_by": NUMBERS}}
     revised = timed("a revision", cam, f"/requirements/{TESTS[1]}/revisions", stricter)
     assert len(revised["approvals"]["reopened"]) == 999
 

@@ -1,6 +1,7 @@
 // The tables, and the rules that the database keeps whichever route writes.
 import server/db
 import server/db_rules
+import ./cut_off
 
 pub type Migrations {}
 
@@ -166,5 +167,14 @@ pub Migrations is db.Schema {
           (select max(filed.revision) from revision filed where filed.name = requirement.name)
         """,
     ),
+
+    // No approval is left on a report that a correction or a revision has cut off.
+    db.step(
+      "index_variant_by_parent",
+      "create index concurrently if not exists variant_by_parent on variant (parent)",
+    ),
+    db.step("create_has_cut_off_approval", cut_off.create_function),
+    db.step("correction_cuts_off_no_approval", cut_off.check_corrections),
+    db.step("revision_cuts_off_no_approval", cut_off.check_revisions),
   ]
 }

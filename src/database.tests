@@ -1,27 +1,13 @@
 // No route sends these statements, so the tests send them straight to the database.
 import keys { KeyChecks }
-import sql
 import server/scenarios
-import server/test_db
 import ./scene {
-  design, emissions_rule, file, server_keys, sign_off, try_to_revise, with_base_model, withdraw,
+  accepted, design, emissions_rule, file, refusal_of, server_keys, sign_off, try_to_revise,
+  with_base_model, withdraw,
 }
 
 with scenarios
 with Keys, KeyChecks = server_keys()
-
-const accepted: Str = "it wasn't refused"
-
-// Returns why the database refused the statement.
-fn refusal_of(statement: Sql) -> Text {
-  with db.Pool = db.new_pool(), db.Db = test_db.of_scene() {
-    db.transaction(tx => tx.execute(db.unchecked(statement))) catch e {
-      return e.operator_message()
-    }
-  }
-
-  accepted
-}
 
 test "the database refuses a withdrawal that leaves an approval resting on the report" {
   with_base_model((_, cam) => {

@@ -1,6 +1,7 @@
 // Helpers for tests that run the real server beside an empty database, on a simulated network.
 import json
 import keys { FakeKeys }
+import sql
 import server/db { Schema }
 import server/scenarios { Reply, TestClient, as_user }
 import server/test_db
@@ -104,4 +105,17 @@ pub fn sign_off(staff: TestClient, variant: Str, requirement: Str = "emissions")
 
 pub fn withdraw(staff: TestClient, report: Str) -> Reply {
   staff.post("/reports/{report}/withdrawal", `{"reason":"Bad calibration"}`)
+}
+
+pub const accepted: Str = "it wasn't refused"
+
+// Sends a statement straight to the database, and returns why it was refused.
+pub fn refusal_of(statement: Sql) -> Text {
+  with db.Pool = db.new_pool(), db.Db = test_db.of_scene() {
+    db.transaction(tx => tx.execute(db.unchecked(statement))) catch e {
+      return e.operator_message()
+    }
+  }
+
+  accepted
 }

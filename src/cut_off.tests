@@ -1,0 +1,116 @@
+// These write a correction or a revision straight to the database, as a route would that forgot to
+// recheck the approvals.
+import keys { KeyChecks }
+import sql
+import server/scenarios
+import ./scene {
+  accepted, design, emissions_rule, file, mass, refusal_of, server_keys, sign_off, with_base_model,
+}
+
+with scenarios
+with Keys, KeyChecks = server_keys()
+
+fn is_refused(statement: Sql, rule: Str) -> Bool {
+  refusal = refusal_of(statement)
+  expect refusal == accepted or refusal.contains(rule)
+  refusal != accepted
+}
+
+// The correction also changes the color, after the change that matters.
+fn refuses_correction(variant: Str, feature: Str, value: Str? = none) -> Bool {
+  is_refused(
+    """
+      insert into design_change (variant, feature, value, recorded_by)
+      values ({variant}, {feature}, {value}::text::numeric, 'eve'), ({variant}, 'color', null, 'eve')
+      """,
+    "correction_cuts_off_no_approval",
+  )
+}
+
+fn refuses_revision(rule: Str) -> Bool {
+  is_refused(
+    """
+      with next as (update requirement set revision = revision + 1 where name = 'emissions' returning *)
+      insert into revision select name, revision, 'A test', {rule}::text::jsonb, 'cam' from next
+      """,
+    "revision_cuts_off_no_approval",
+  )
+}
+
+// A to E are a line of descent. D, of 104 g, is approved on the report of B, of 100 g.
+fn with_borrowed_approval(scene: fn()) {
+  with_base_model((eve, cam) => {
+    design(eve, "B", "A", `{"feature":"radio"}`)
+    design(eve, "C", "B", mass("104"))
+    design(eve, "D", "C")
+    design(eve, "E", "D")
+    design(eve, "sibling", "C")
+    file(cam, "R1", "B")
+    _ = sign_off(cam, "D")
+    scene()
+  })
+}
+
+test "the database refuses an invalidating change just if it's between an approval and its report" {
+  with_borrowed_approval(() => {
+    for name in ["C", "D"] { expect refuses_correction(name, "radio") }
+    for name in ["A", "B", "E", "sibling"] { expect not refuses_correction(name, "radio") }
+  })
+}
+
+test "the database refuses a corrected value that's too far from the other model's" {
+  with_borrowed_approval(() => {
+    for grams in ["94.999999", "105.000001"] { expect refuses_correction("C", "mass", grams) }
+    for grams in ["95", "105"] { expect not refuses_correction("C", "mass", grams) }
+
+    // The tested model inherits this one.
+    expect refuses_correction("A", "mass", "99.999999")
+    expect not refuses_correction("A", "mass", "110")
+
+    // Once D has its own mass, C's doesn't count.
+    expect not refuses_correction("D", "mass", "110")
+    expect not refuses_correction("C", "mass", "500")
+  })
+}
+
+test "the database judges an approval only by its own requirement's rule" {
+  with_base_model((eve, cam) => {
+    design(eve, "B", "A")
+    design(eve, "C", "B")
+    file(cam, "RA", "A", ["drop", "emissions"])
+    file(cam, "RB", "B")
+    for requirement in ["drop", "emissions"] { _ = sign_off(cam, "C", requirement) }
+    expect not refuses_correction("B", "radio") and refuses_correction("C", "radio")
+  })
+}
+
+test "the database refuses a value that the tested model lacks" {
+  with_base_model((eve, cam) => {
+    design(eve, "Y", none)
+    design(eve, "Z", "Y")
+    file(cam, "R1", "Y")
+    _ = sign_off(cam, "Z")
+    expect refuses_correction("Z", "mass", "0") and not refuses_correction("Y", "mass", "0")
+  })
+}
+
+test "the database refuses a rule that an approval in any family doesn't meet" {
+  with_base_model((eve, cam) => {
+    design(eve, "B", "A", mass("101"))
+    design(eve, "Y", none, mass("-50"))
+    design(eve, "Z", "Y", mass("-52") + `,{"feature":"color"}`)
+    for base in ["A", "Y"] { file(cam, "R{base}", base) }
+    for name in ["B", "Z"] { _ = sign_off(cam, name) }
+
+    percent_rule = emissions_rule.replace("absolute", "percent")
+    expect refuses_revision(emissions_rule.replace("5", "1.999999"))
+    expect refuses_revision(percent_rule.replace("5", "3.999999"))
+    expect refuses_revision(emissions_rule.replace("radio", "color"))
+    expect refuses_revision(emissions_rule.replace("radio", "mass"))
+    expect not refuses_revision(emissions_rule.replace("5", "2"))
+    expect not refuses_revision(percent_rule.replace("5", "4"))
+
+    // A correction is judged by the revision in force.
+    expect refuses_correction("B", "mass", "105") and not refuses_correction("B", "mass", "104")
+  })
+}
