@@ -2,7 +2,7 @@ import keys { KeyChecks }
 import tasks
 import server/scenarios
 import ./scene {
-  design, emissions_rule, file, mass, server_keys, sign_off, try_to_approve, try_to_correct,
+  define, design, emissions_rule, file, mass, server_keys, sign_off, try_to_approve, try_to_correct,
   try_to_revise, with_base_model, withdraw,
 }
 
@@ -112,5 +112,78 @@ test "a correction reopens the approvals of descendants that it cuts off" {
     expect try_to_correct(eve, "B", mass("102")).json_at("approvals.reopened") == "[]"
     overlooked = each(mass("110"), `{"feature":"radio"}`)
     expect try_to_correct(eve, "B", overlooked).json_at("approvals.reopened") == "[{id}]"
+  })
+}
+
+test "a correction moves or reopens the approvals of every requirement that it affects" {
+  with_base_model((eve, cam) => {
+    define(cam, "range", `{"invalidated_by":["radio"],"tolerances":[]}`)
+    define(cam, "vibration", emissions_rule.replace(`"radio"`, ""))
+    design(eve, "B", "A")
+    design(eve, "C", "B")
+    all: List<Text> = ["drop", "emissions", "range", "vibration"]
+    file(cam, "RA", "A", all)
+    ids = all.map(requirement => sign_off(cam, "C", requirement))
+    file(cam, "RB", "B")
+
+    corrected = try_to_correct(eve, "B", `{"feature":"radio"},` + mass("110"))
+    expect corrected.json_at("approvals")
+      == json.encode(Affected { moved: [ids[1]], reopened: [ids[2], ids[3]] })
+    expect eve.get("/approvals/{ids[0]}").text_at("report") == "RA"
+    expect eve.get("/approvals/{ids[1]}").text_at("report") == "RB"
+    for id in ids[2..] {
+      shown = eve.get("/approvals/{id}")
+      expect shown.text_at("status") == "reopened"
+        and shown.text_at("history.1.recorded_by") == "eve"
+      expect shown.text_at("history.1.reason") == "Variant B was corrected."
+    }
+  })
+}
+
+test "an approval that races a correction doesn't stand" {
+  with_base_model((eve, cam) => {
+    design(eve, "B", "A")
+    file(cam, "R1", "A")
+    replies = simulate(only: [], () => tasks.map_index(2, i => {
+      if i == 0 { try_to_correct(eve, "B", mass("110")) } else { try_to_approve(cam, "B") }
+    }))
+
+    if replies[1].status() == 201 {
+      expect replies[0].json_at("approvals.reopened") == "[{replies[1].int_at("id")}]"
+    } else {
+      expect replies[1].text_at("code") == "not_covered"
+      expect replies[0].json_at("approvals.reopened") == "[]"
+    }
+
+    expect cam.get("/approvals?status=approved").int_at("items.size") == 0
+  })
+}
+
+test "a correction and a revision at once reopen an approval that neither would alone" {
+  with_base_model((eve, cam) => {
+    design(eve, "B", "A")
+    file(cam, "R1", "A")
+    id = sign_off(cam, "B")
+    stricter = emissions_rule.replace("5", "1")
+    replies = simulate(only: [], () => tasks.map_index(2, i => {
+      if i == 0 { try_to_correct(eve, "B", mass("104")) } else { try_to_revise(cam, 1, stricter) }
+    }))
+
+    expect replies.map(reply => reply.json_at("approvals.reopened")).sorted() == ["[{id}]", "[]"]
+    expect cam.get("/approvals/{id}").text_at("status") == "reopened"
+  })
+}
+
+test "a withdrawal doesn't move an approval to a report that a correction is cutting off" {
+  with_base_model((eve, cam) => {
+    design(eve, "B", "A")
+    for tested in ["A", "B"] { file(cam, "R{tested}", tested) }
+    id = sign_off(cam, "B")
+    replies = simulate(only: [], () => tasks.map_index(2, i => {
+      if i == 0 { try_to_correct(eve, "B", mass("110")) } else { withdraw(cam, "RB") }
+    }))
+
+    expect replies.map(reply => reply.status()) == [201, 200]
+    expect cam.get("/approvals/{id}").text_at("status") == "reopened"
   })
 }

@@ -69,9 +69,14 @@ pub fn define(staff: TestClient, name: Str, rule: Str) {
   expect try_to_define(staff, name, rule).status() == 201
 }
 
-pub fn try_to_revise(staff: TestClient, replaces: Int, rule: Str) -> Reply {
+pub fn try_to_revise(
+  staff: TestClient,
+  replaces: Int,
+  rule: Str,
+  requirement: Str = "emissions",
+) -> Reply {
   body = json.object().put("replaces", replaces).put("title", "A test").raw("rule", rule)
-  staff.post("/requirements/emissions/revisions", body.finish())
+  staff.post("/requirements/{requirement}/revisions", body.finish())
 }
 
 // Like `with_team`, with a base model A of 100 g and two requirements. No change affects "drop".
