@@ -1,7 +1,7 @@
 import keys { KeyChecks }
 import tasks
 import server/scenarios
-import ./scene { design, mass, server_keys, try_to_correct, with_team }
+import ./scene { accepted, design, mass, refusal_of, server_keys, try_to_correct, with_team }
 
 with scenarios
 with Keys, KeyChecks = server_keys()
@@ -75,5 +75,43 @@ test "an engineer's correction is kept beside what it corrects" {
     corrected = try_to_correct(eve, "A", mass("10"))
     expect corrected.json_at("variant.changes.0.value") == "100.000000"
     expect corrected.json_at("variant.changes.1.value") == "10.000000"
+  })
+}
+
+test "a family has room for 1,000 variants, even if two ask for the last place at once" {
+  with_team((eve, _) => {
+    for base in ["A", "Z"] { design(eve, base, none) }
+    expect refusal_of("""
+      insert into variant select 'M' || at, 'A', at, 'A', 'eve' from generate_series(1, 998) at
+      """)
+      == accepted
+
+    replies = tasks
+      .map_index(2, i => {
+        eve.post("/variants", `{"parent":"M1","changes":[],"name":` + json.quote("B{i}") + "}")
+      })
+      .sorted_by(reply => reply.status())
+    expect replies.map(reply => reply.status()) == [201, 409]
+    expect replies[1].text_at("code") == "family_full"
+    design(eve, "Z2", "Z")
+  })
+}
+
+test "a variant has room for 100 changes, and 200 with its corrections" {
+  with_team((eve, _) => {
+    expect refusal_of("insert into feature select 'F' || at from generate_series(0, 100) at")
+      == accepted
+    changes = List.filled_by(101, at => json.object().put("feature", "F{at}").finish())
+    too_many = `{"name":"A","changes":[` + changes.join(",") + "]}"
+    expect eve.post("/variants", too_many).text_at("field") == "changes"
+    design(eve, "A", none, changes[..100].join(","))
+    design(eve, "B", "A", changes[0])
+
+    expect try_to_correct(eve, "A", changes[..99].join(",")).status() == 201
+    expect try_to_correct(eve, "A", changes[..2].join(",")).text_at("code") == "too_many_changes"
+    statuses = tasks.map_index(2, i => try_to_correct(eve, "A", changes[i]).status())
+    expect statuses.sorted() == [201, 409]
+    expect eve.get("/variants/A").int_at("changes.size") == 200
+    expect try_to_correct(eve, "B", changes[0]).status() == 201
   })
 }
