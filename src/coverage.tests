@@ -42,6 +42,23 @@ test "a gap from drift shows all of it, and the step that crossed the limit" {
   })
 }
 
+test "a saved percentage is of the tested model's value, to its last digit" {
+  with_base_model((eve, cam) => {
+    rule = scene.emissions_rule.replace("5", "2.500001").replace("absolute", "percent")
+    scene.define(cam, "vibration", rule)
+    design(eve, "X", none, mass("200"))
+    design(eve, "Y", "X", mass("205.000002"))
+    design(eve, "Z", "Y", mass("205.000003"))
+    file(cam, "R1", "X", ["vibration"])
+    expect eve.get("/variants/Y/coverage").text_at("covered.0.requirement") == "vibration"
+
+    shown = eve.get("/variants/Z/coverage?requirement=vibration")
+    expect shown.json_at("gaps.0.cause.drift") == "5.000003"
+    expect shown.json_at("gaps.0.cause.tolerance")
+      == `{"feature":"mass","limit":2.500001,"kind":"percent"}`
+  })
+}
+
 test "a value that the tested model lacks is a gap with no drift to show" {
   with_base_model((eve, cam) => {
     design(eve, "Y", none)

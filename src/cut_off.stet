@@ -20,6 +20,8 @@ pub const create_function: Sql = """
     change_ids bigint[][];
     millionths bigint[][];
   begin
+    if cardinality(features) = 0 then return false; end if;
+
     with recursive own as not materialized (
       select name, parent, position, coalesce(
         (select jsonb_object_agg(feature, array[id, (value * 1000000)::bigint] order by id)
@@ -80,7 +82,7 @@ pub const check_corrections: Sql = """
     features text[];
     last_id bigint;
   begin
-    select family into base from variant where name = new.variant and recorded_at <> new.recorded_at;
+    select family into base from variant where name = new.variant and recorded_at <> now();
     if not found then return null; end if;
 
     select array_agg(feature), max(id) into features, last_id

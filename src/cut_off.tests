@@ -114,3 +114,19 @@ test "the database refuses a rule that an approval in any family doesn't meet" {
     expect refuses_correction("B", "mass", "105") and not refuses_correction("B", "mass", "104")
   })
 }
+
+test "a rule that names no feature cuts off nothing" {
+  with_borrowed_approval(() => {
+    expect not refuses_revision(`{"invalidated_by":[],"tolerances":[]}`)
+  })
+}
+
+test "a correction is checked even if it's dated with its variant" {
+  with_borrowed_approval(() => {
+    expect refusal_of("""
+      insert into design_change (variant, feature, recorded_by, recorded_at)
+      select name, 'radio', 'eve', recorded_at from variant where name = 'C'
+      """)
+      .contains("correction_cuts_off_no_approval")
+  })
+}

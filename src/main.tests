@@ -1,156 +1,296 @@
 // Tests of the whole service: against a plain version of the spec, and under failures.
+import json { Json }
 import keys { KeyChecks }
 import server/scenarios { TestClient, anonymous }
+import ./plain { Device, Edit, Lab, Paper, Requirement, Rule, Tolerance, up_to }
 import ./scene { server_keys, with_base_model }
 
 with scenarios
 with Keys, KeyChecks = server_keys()
 
-// ## A plain version
-// It has one requirement, which a new radio invalidates, and calls nothing of the service's.
+// ## Generated histories
 
-type Grams = Int where 96 <= it <= 112
-type Allowance = Int where 0 <= it <= 8
-type Edit = mass(Grams) | radio | color
+type Edits = List<Edit> where 1 <= it.size <= 2
+type Passed = one(Requirement) | both
 
 // Each Size picks one of the devices or reports so far.
 type Action =
-  | derive(Size, Edit)
-  | correct(Size, Edit)
-  | report(Size)
+  | derive(Size, Edits)
+  | report(Size, Passed)
+  | correct(Size, Edits)
   | withdraw(Size)
-  | allow(Allowance)
+  | revise(Requirement, Rule)
 
-type Actions = List<Action> where 8 <= it.size <= 16
+// Approving whatever is covered gives the next action approvals to disturb.
+data Turn { action: Action, skips_approving: Bool = false }
+type Turns = List<Turn> where 8 <= it.size <= 16
 
-data Device {
-  parent: Int?,
-  grams: Int? = none,
-  has_new_radio: Bool = false,
-  is_approved: Bool = false,
+data Event is Json { step: Text, report: Text?, revision: Int, recorded_by: Text }
+data Approval { id: Int, report: Int?, history: List<Event> }
+
+// The service's two clients, beside all that it should have on file.
+data Trial {
+  eve: TestClient,
+  cam: TestClient,
+  lab: Lab,
+  approvals: Map<(Int, Requirement), Approval> = Map(),
 }
 
-data Paper { tested: Int, stands: Bool = true }
-data Lab { devices: List<Device>, reports: List<Paper>, allowance: Int }
+fn number(tenths: Int) -> Text { (F64(tenths) / 10.0).to_fixed(6) }
 
-fn Device.apply(edit self, made: Edit) {
-  match made {
-    :mass(grams) => @grams = grams
-    :radio => @has_new_radio = true
-    :color => {}
-  }
+fn changes_json(edits: [Edit]) -> Text {
+  edits
+    .map(made => {
+      value = made.value().map(number) else "null"
+      json.object().put("feature", made.feature().name).raw("value", value).finish()
+    })
+    .join(",")
 }
 
-fn Lab.weigh(self, device: Int) -> Int {
-  @devices[device].grams else @weigh(@devices[device].parent else panic("the base has a mass"))
+fn tolerance_json(tolerance: Tolerance) -> Text {
+  json.object()
+    .put("feature", tolerance.of.name)
+    .raw("limit", number(tolerance.limit.tenths))
+    .put("kind", tolerance.kind.name)
+    .finish()
 }
 
-fn Lab.carries(self, tested: Int, device: Int) -> Bool {
-  var at = device
-  while at != tested {
-    if @devices[at].has_new_radio { return false }
-    at = @devices[at].parent else return false
-  }
-
-  (@weigh(device) - @weigh(tested)).abs() <= @allowance
+fn rule_json(rule: Rule) -> Text {
+  json.object()
+    .put("invalidated_by", rule.invalidated_by.map(feature => "{feature}"))
+    .raw("tolerances", "[{rule.tolerances.map(tolerance_json).join(",")}]")
+    .finish()
 }
 
-fn Lab.usable_reports(self, device: Int) -> List<Text> {
-  var usable = List<Text>()
-  for at, report in @reports {
-    if report.stands and @carries(report.tested, device) { usable.push("R{at}") }
-  }
-
-  usable
+// A request can't list a feature twice.
+fn one_for_each_feature(take edits: List<Edit>) -> List<Edit> {
+  edits.dedup_by(made => made.feature())
+  edits
 }
 
-// ## Comparing the two
-
-fn Edit.as_change(self) -> Text {
-  match self {
-    :mass(grams) => scene.mass("{grams}")
-    :radio => `{"feature":"radio"}`
-    :color => `{"feature":"color"}`
-  }
+fn Trial.design(edit self, parent: Int?, edits: List<Edit>) {
+  parent_name: Text? = if parent is some(at) { "{at}" } else { none }
+  scene.design(@eve, "{@lab.devices.size}", parent_name, changes_json(edits))
+  @lab.devices.push(Device { parent, edits })
 }
 
-fn act(edit lab: Lab, eve: TestClient, cam: TestClient, action: Action) {
+fn Trial.act(edit self, action: Action) {
+  count = @lab.devices.size
   match action {
-    :derive(pick, made) => {
-      parent = lab.devices.size - 1 - pick % lab.devices.size
-      scene.design(eve, "{lab.devices.size}", "{parent}", made.as_change())
-      lab.devices.push(Device { parent })
-      lab.devices[lab.devices.size - 1].apply(made)
+    :derive(pick, edits) => @design(count - 1 - pick % count, one_for_each_feature(edits))
+    :report(pick, which) => {
+      passed: List<Requirement> = if which is :one(only) { [only] } else { [:drop, :emissions] }
+      scene.file(@cam, "R{@lab.reports.size}", "{pick % count}", passed.map(name => "{name}"))
+      @lab.reports.push(Paper { tested: pick % count, passed })
     }
-    :correct(pick, made) => {
-      device = pick % lab.devices.size
-      expect scene.try_to_correct(eve, "{device}", made.as_change()).status() == 201
-      lab.devices[device].apply(made)
-    }
-    :report(pick) => {
-      scene.file(cam, "R{lab.reports.size}", "{pick % lab.devices.size}")
-      lab.reports.push(Paper { tested: pick % lab.devices.size })
+    :correct(pick, drawn) => {
+      edits = one_for_each_feature(drawn)
+      @lab.devices[pick % count].edits.extend(edits)
+      affected = @recheck("eve")
+      reply = scene.try_to_correct(@eve, "{pick % count}", changes_json(edits))
+      expect reply.json_at("approvals") == json.encode(affected)
     }
     :withdraw(pick) => {
-      at = pick % lab.reports.size
-      expect scene.withdraw(cam, "R{at}").status() == if lab.reports[at].stands { 200 } else { 409 }
-      lab.reports[at].stands = false
+      at = pick % @lab.reports.size
+      reply = scene.withdraw(@cam, "R{at}")
+      expect reply.status() == if @lab.reports[at].stands { 200 } else { 409 }
+      @lab.reports[at].stands = false
+      affected = @recheck("cam")
+      if reply.status() == 200 { expect reply.body == json.encode(affected) }
     }
-    :allow(grams) => {
-      revision = cam.get("/requirements/emissions").int_at("revision")
-      rule = scene.emissions_rule.replace("5", "{grams}")
-      expect scene.try_to_revise(cam, revision, rule).status() == 201
-      lab.allowance = grams
+    :revise(requirement, rule) => {
+      replaces = @lab.revision(requirement)
+      @lab.revisions[Int(requirement)].push(rule)
+      affected = @recheck("cam")
+      reply = scene.try_to_revise(@cam, replaces, rule_json(rule), requirement.name)
+      expect reply.json_at("approvals") == json.encode(affected)
     }
   }
 }
 
-// This also approves the device if it can, so that the next action has approvals to disturb.
-fn compare_device(edit lab: Lab, cam: TestClient, device: Int) {
-  usable = lab.usable_reports(device)
-  shown = cam.get("/variants/{device}/coverage?requirement=emissions")
-  standing = cam.get("/approvals?variant={device}&status=approved")
-  if usable.is_empty() {
-    expect shown.int_at("covered.size") == 0 and shown.int_at("gaps.size") == 1
-    expect standing.int_at("items.size") == 0
-    expect scene.try_to_approve(cam, "{device}").status() == 409
-  } else {
-    expect usable.has(shown.text_at("covered.0.report.name")) and shown.int_at("gaps.size") == 0
-    if lab.devices[device].is_approved {
-      expect usable.has(standing.text_at("items.0.report"))
+data Outcome is Json { moved: List<Int> = [], reopened: List<Int> = [] }
+
+fn Approval.record(edit self, step: Str, report: Int?, revision: Int, by: Str) {
+  @report = report
+  @history.push(Event { step, report: report.map(at => "R{at}"), revision, recorded_by: by })
+}
+
+// Goes over every approval, whatever its family or requirement.
+fn Trial.recheck(edit self, by: Str) -> Outcome {
+  var outcome = Outcome {}
+  for (device, requirement), edit approval in @approvals {
+    usable = @lab.usable(requirement, device)
+    if usable.has(approval.report else continue) { continue }
+
+    revision = @lab.revision(requirement)
+    if usable.is_empty() {
+      approval.record("reopened", none, revision, by)
+      outcome.reopened.push(approval.id)
     } else {
-      expect usable.has(scene.try_to_approve(cam, "{device}").text_at("report"))
+      approval.record("moved", usable[0], revision, by)
+      outcome.moved.push(approval.id)
     }
   }
 
-  lab.devices[device].is_approved = not usable.is_empty()
+  outcome
 }
 
-// The suggested tests close every gap, and each is the only one to close some gap.
-fn compare_plan(lab: Lab, cam: TestClient) {
-  shown = cam.get("/variants/0/test-plan?requirement=emissions")
-  chosen = List.filled_by(shown.int_at("items.0.tests.size"), at => {
-    shown.text_at("items.0.tests.{at}.model").to_int() else panic("devices are named by number")
+fn Trial.try_to_approve(edit self, device: Int, requirement: Requirement) {
+  if @approvals.get((device, requirement)) is some(known) and known.report is not none { return }
+
+  reply = scene.try_to_approve(@cam, "{device}", requirement.name)
+  report = @lab.usable(requirement, device).first() else {
+    expect reply.status() == 409 and reply.text_at("code") == "not_covered"
+    return
+  }
+
+  blank = Approval { id: reply.int_at("id"), report: none, history: [] }
+  edit approval = @approvals.get_or_insert((device, requirement), blank)
+  approval.record("approved", report, @lab.revision(requirement), "cam")
+  expect reply.int_at("id") == approval.id and reply.text_at("report") == "R{report}"
+}
+
+// ## Comparing what's read
+
+fn citation(lab: Lab, report: Int) -> Text {
+  json.object().put("name", "R{report}").put("tested", "{lab.reports[report].tested}").finish()
+}
+
+fn Trial.compare_coverage(self, device: Int) {
+  shown = json.parse(@cam.get("/variants/{device}/coverage").body)
+  var covered = List<Text>(), gaps = 0
+  for requirement in Requirement.all {
+    if @lab.usable(requirement, device).first() is some(report) {
+      entry = json.object().put("requirement", requirement.name)
+      covered.push(entry.raw("report", citation(@lab, report)).finish())
+    } else {
+      compare_gap(@lab, requirement, device, shown.at("gaps").item(gaps))
+      gaps += 1
+    }
+  }
+
+  expect shown.at("covered").json() == "[{covered.join(",")}]"
+  expect shown.at("gaps").items().count() == gaps
+}
+
+fn json_if_any(node: json.Node) -> Text? {
+  if node.has_value() { node.json() } else { none }
+}
+
+fn compare_gap(lab: Lab, requirement: Requirement, device: Int, gap: json.Node) {
+  expect gap.at("requirement").text() == requirement.name
+  expect json_if_any(gap.at("withdrawn_report"))
+    == lab.lost(requirement, device).map(report => citation(lab, report))
+
+  cause = gap.at("cause")
+  report = lab.inherited(requirement, device).first() else {
+    expect cause.json() == `{"kind":"no_report"}`
+    return
+  }
+
+  tested = lab.reports[report].tested
+  fault = lab.fault(requirement, tested, device) else panic("the report isn't usable")
+  made = lab.own_edit(fault.changed, fault.feature) else panic("a fault is a change")
+  expect cause.at("report").json() == citation(lab, report)
+  expect cause.at("change").at("variant").text() == "{fault.changed}"
+  expect cause.at("change").at("feature").text() == fault.feature.name
+  expect json_if_any(cause.at("change").at("value")) == made.value().map(number)
+  expect cause.at("kind").text() == if fault.tolerance is none { "invalidated" } else { "drifted" }
+
+  tolerance = fault.tolerance else return
+  before = lab.value(tested, fault.feature)
+  after = lab.value(device, fault.feature) else panic("it has drifted to some value")
+  expect cause.at("tolerance").json() == tolerance_json(tolerance)
+  expect json_if_any(cause.at("tested_value")) == before.map(number)
+  expect cause.at("value").json() == number(after)
+  expect json_if_any(cause.at("drift")) == before.map(from => number(after - from))
+}
+
+data PlannedTest is Json { model: Text, closes: List<Text> }
+
+// Each gap at or below `top` is listed once, under a test that closes it. Each test is the only one
+// to close some gap.
+fn Trial.compare_plan(self, top: Int) {
+  shown = @cam.get("/variants/{top}/test-plan")
+  for at, requirement in Requirement.all {
+    expect shown.text_at("items.{at}.requirement") == requirement.name
+    tests = json.decode<List<PlannedTest>>(shown.json_at("items.{at}.tests"))
+    gaps = up_to(@lab.devices.size).filter(device => {
+      @lab.line(device).has(top) and @lab.usable(requirement, device).is_empty()
+    })
+
+    expect tests.flat_map(planned => planned.closes.map(device_named)).sorted() == gaps
+    for planned in tests {
+      closers = planned.closes.map(gap => {
+        tests.filter(
+          other => @lab.carries(requirement, device_named(other.model), device_named(gap))
+        )
+      })
+
+      expect closers.all(found => found.has(planned)) and closers.any(found => found.size == 1)
+    }
+  }
+}
+
+fn device_named(name: Text) -> Int { name.to_int() else panic("devices are named by number") }
+
+data Listed is Json { id: Int, variant: Text, requirement: Text, status: Text, report: Text? }
+
+fn Trial.compare_approvals(self) {
+  expected = @approvals.map(((device, requirement), approval) => Listed {
+    id: approval.id,
+    variant: "{device}",
+    requirement: requirement.name,
+    status: if approval.report is none { "reopened" } else { "approved" },
+    report: approval.report.map(at => "R{at}"),
   })
 
-  gaps = List.filled_by(lab.devices.size, at => at).filter(at => lab.usable_reports(at).is_empty())
-  closers = gaps.map(gap => chosen.filter(model => lab.carries(model, gap)))
-  expect closers.all(models => not models.is_empty())
-  expect chosen.all(model => closers.any(models => models == [model]))
+  expect json.decode<List<Listed>>(@cam.get("/approvals").json_at("items")) == expected
 }
 
-test "the service agrees with a plain version" (actions: Actions) {
-  set_time_limit(5m)
-  with_base_model((eve, cam) => {
-    scene.design(eve, "0", none, scene.mass("100"))
-    var lab = Lab { devices: [Device { parent: none, grams: 100 }], reports: [], allowance: 5 }
-    opening: List<Action> = [:report(0), :derive(0, :mass(104))]
-    for action in opening + actions {
-      act(edit lab, eve, cam, action)
-      for device in 0..lab.devices.size { compare_device(edit lab, cam, device) }
-      compare_plan(lab, cam)
+fn Trial.play(edit self, turn: Turn) {
+  @act(turn.action)
+  @compare_approvals()
+  for device in 0..@lab.devices.size {
+    @compare_coverage(device)
+    @compare_plan(device)
+    if turn.skips_approving { continue }
+    for requirement in Requirement.all { @try_to_approve(device, requirement) }
+  }
+}
+
+table first_rule(requirement: Requirement) -> Rule {
+  :drop      => Rule { invalidated_by: [], tolerances: [usual(:bias, :percent), usual(:mass, :percent)] }
+  :emissions => Rule { invalidated_by: [:radio], tolerances: [usual(:mass, :absolute)] }
+}
+
+fn usual(of: plain.Measure, kind: plain.Kind) -> Tolerance { Tolerance { of, limit: :usual, kind } }
+
+// It starts with two families, each of a tested base model and a child.
+fn compare_history(turns: [Turn]) {
+  scene.with_team((eve, cam) => {
+    expect cam.post("/features", `{"name":"bias","unit":"mV"}`).status() == 201
+    for name in Requirement.all { scene.define(cam, name.name, rule_json(first_rule(name))) }
+    revisions: List<List<Rule>> = Requirement.all.map(name => [first_rule(name)])
+    var trial = Trial { eve, cam, lab: Lab { revisions } }
+    trial.design(none, [:mass(:heavy)])
+    trial.design(none, [:mass(:usual), :bias(:usual)])
+    trial.design(0, [:color])
+    trial.design(1, [:mass(:heavy)])
+    trial.act(:report(0, :both))
+    trial.play(Turn { action: :report(1, :both) })
+
+    for turn in turns { trial.play(turn) }
+    for _, approval in trial.approvals {
+      history = cam.get("/approvals/{approval.id}").json_at("history")
+      expect json.decode<List<Event>>(history) == approval.history
     }
   })
+}
+
+test "the service agrees with a plain version" (turns: Turns) {
+  set_time_limit(10m)
+  compare_history(turns)
 }
 
 // ## Failures and strangers
