@@ -1,7 +1,7 @@
 // These write a correction or a revision straight to the database, as a route would that forgot to
 // recheck the approvals.
+import json
 import keys { KeyChecks }
-import sql
 import server/scenarios
 import ./scene {
   accepted, design, emissions_rule, file, mass, refusal_of, server_keys, sign_off, with_base_model,
@@ -10,32 +10,13 @@ import ./scene {
 with scenarios
 with Keys, KeyChecks = server_keys()
 
-fn is_refused(statement: Sql, rule: Str) -> Bool {
-  refusal = refusal_of(statement)
-  expect refusal == accepted or refusal.contains(rule)
-  refusal != accepted
-}
-
 // The correction also changes the color, after the change that matters.
-fn refuses_correction(variant: Str, feature: Str, value: Str? = none) -> Bool {
-  is_refused(
-    """
-      insert into design_change (variant, feature, value, recorded_by)
-      values ({variant}, {feature}, {value}::text::numeric, 'eve'), ({variant}, 'color', null, 'eve')
-      """,
-    "correction_cuts_off_no_approval",
-  )
+fn refuses_correction(variant: Str, feature: Str, value: Str = "null") -> Bool {
+  change = json.object().put("feature", feature).raw("value", value).finish()
+  scene.refuses_bare_correction(variant, change + `,{"feature":"color"}`)
 }
 
-fn refuses_revision(rule: Str) -> Bool {
-  is_refused(
-    """
-      with next as (update requirement set revision = revision + 1 where name = 'emissions' returning *)
-      insert into revision select name, revision, 'A test', {rule}::text::jsonb, 'cam' from next
-      """,
-    "revision_cuts_off_no_approval",
-  )
-}
+fn refuses_revision(rule: Str) -> Bool { scene.refuses_bare_revision("emissions", rule) }
 
 // A to E are a line of descent. D, of 104 g, is approved on the report of B, of 100 g.
 fn with_borrowed_approval(scene: fn()) {

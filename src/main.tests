@@ -87,6 +87,10 @@ fn Trial.act(edit self, action: Action) {
       edits = one_for_each_feature(drawn)
       @lab.devices[pick % count].edits.extend(edits)
       affected = @recheck("eve")
+      if not affected.is_empty() {
+        expect scene.refuses_bare_correction("{pick % count}", changes_json(edits))
+      }
+
       reply = scene.try_to_correct(@eve, "{pick % count}", changes_json(edits))
       expect reply.json_at("approvals") == json.encode(affected)
     }
@@ -102,6 +106,10 @@ fn Trial.act(edit self, action: Action) {
       replaces = @lab.revision(requirement)
       @lab.revisions[Int(requirement)].push(rule)
       affected = @recheck("cam")
+      if not affected.is_empty() {
+        expect scene.refuses_bare_revision(requirement.name, rule_json(rule))
+      }
+
       reply = scene.try_to_revise(@cam, replaces, rule_json(rule), requirement.name)
       expect reply.json_at("approvals") == json.encode(affected)
     }
@@ -109,6 +117,8 @@ fn Trial.act(edit self, action: Action) {
 }
 
 data Outcome is Json { moved: List<Int> = [], reopened: List<Int> = [] }
+
+fn Outcome.is_empty(self) -> Bool { @moved.is_empty() and @reopened.is_empty() }
 
 fn Approval.record(edit self, step: Str, report: Int?, revision: Int, by: Str) {
   @report = report

@@ -124,3 +124,33 @@ pub fn refusal_of(statement: Sql) -> Text {
 
   accepted
 }
+
+fn is_refused(statement: Sql, rule: Str) -> Bool {
+  refusal = refusal_of(statement)
+  expect refusal == accepted or refusal.contains(rule)
+  refusal != accepted
+}
+
+// These two write straight to the database, with no recheck.
+pub fn refuses_bare_correction(variant: Str, changes: Str) -> Bool {
+  list = "[{changes}]"
+  is_refused(
+    """
+      insert into design_change (variant, feature, value, recorded_by)
+      select {variant}, feature, value, 'eve'
+      from jsonb_to_recordset({list}::text::jsonb) as (feature text, value numeric)
+      """,
+    "correction_cuts_off_no_approval",
+  )
+}
+
+pub fn refuses_bare_revision(requirement: Str, rule: Str) -> Bool {
+  is_refused(
+    """
+      with next as
+        (update requirement set revision = revision + 1 where name = {requirement} returning *)
+      insert into revision select name, revision, 'A test', {rule}::text::jsonb, 'cam' from next
+      """,
+    "revision_cuts_off_no_approval",
+  )
+}
