@@ -2,7 +2,8 @@
 // longer carries. It shares no code with load, carry or recheck, so that it catches their slips.
 //
 // These are migrations, so never edit one. They're triggers and not db_rules, which would walk the
-// ancestry again for each approval. They rely on writers being serializable.
+// ancestry again for each approval. They rely on writers being serializable. They raise the same
+// SQLSTATE as db_rules, so that the caller gets a 500 and the log names the rule.
 
 import sql
 
@@ -90,7 +91,7 @@ pub const check_corrections: Sql = """
     if new.id <> last_id then return null; end if;
 
     if has_cut_off_approval(base, features, array(select name from requirement)) then
-      raise check_violation using constraint = tg_name, message = tg_name;
+      raise sqlstate '23R01' using constraint = tg_name, message = tg_name;
     end if;
     return null;
   end $$;
@@ -111,7 +112,7 @@ pub const check_revisions: Sql = """
       where requirement = new.name and report is not null
     loop
       if has_cut_off_approval(base, features, array[new.name]) then
-        raise check_violation using constraint = tg_name, message = tg_name;
+        raise sqlstate '23R01' using constraint = tg_name, message = tg_name;
       end if;
     end loop;
     return null;

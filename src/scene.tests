@@ -118,7 +118,7 @@ pub const accepted: Str = "it wasn't refused"
 pub fn refusal_of(statement: Sql) -> Text {
   with db.Pool = db.new_pool(), db.Db = test_db.of_scene() {
     db.transaction(tx => tx.execute(db.unchecked(statement))) catch e {
-      return e.operator_message()
+      return "{e.status}: {e.operator_message()}"
     }
   }
 
@@ -127,7 +127,7 @@ pub fn refusal_of(statement: Sql) -> Text {
 
 fn is_refused(statement: Sql, rule: Str) -> Bool {
   refusal = refusal_of(statement)
-  expect refusal == accepted or refusal.contains(rule)
+  expect refusal == accepted or (refusal.starts_with("500") and refusal.contains(rule))
   refusal != accepted
 }
 
