@@ -56,3 +56,30 @@ test "no request panics, gets a 500 or breaks a rule of the database" (seed: req
   set_time_limit(5m)
   request_search.run(with_server, seed, set_up_team, requests: 200)
 }
+
+// The test of every route doesn't repeat a write, or look at the reply to one that only works once.
+test "neither a write nor the refusal of its repeat shows a token's hash" {
+  scene.with_base_model((eve, cam) => {
+    hashes = test_db.rows("""
+      select encode(token_hash, form) from account, unnest(array['hex', 'base64']) form
+      """)
+      .filter_map(row => row[0])
+    expect hashes.size == 4
+
+    for is_repeat in [false, true] {
+      for reply in [
+        scene.admin().post("/accounts", `{"name":"ann","role":"engineer"}`),
+        cam.post("/features", `{"name":"case"}`),
+        eve.post("/variants", `{"name":"B","changes":[]}`),
+        scene.try_to_define(cam, "range", scene.emissions_rule),
+        scene.try_to_revise(cam, 1, scene.emissions_rule),
+        scene.try_to_file(cam, "R1", "A", ["emissions"]),
+        scene.try_to_approve(cam, "A"),
+        scene.withdraw(cam, "R1"),
+      ] {
+        expect if is_repeat { reply.status() == 409 } else { reply.status() is 200 | 201 }
+        expect not hashes.any(hash => reply.contains(hash))
+      }
+    }
+  })
+}

@@ -303,6 +303,25 @@ test "the service agrees with a plain version" (turns: Turns) {
   compare_history(turns)
 }
 
+// A quick run draws only a few histories, so this one has what they often miss.
+test "they agree on a history with ties, shared tests, and every way to lose a report" {
+  percent_rule = Rule { invalidated_by: [:color], tolerances: [usual(:mass, :percent)] }
+  actions: List<Action> = [
+    :derive(0, [:mass(:heaviest)]),
+    :derive(0, [:color]),
+    :report(3, :one(:drop)),
+    :report(3, :one(:drop)),
+    :correct(3, [:radio, :bias(:lower)]),
+    :revise(:emissions, percent_rule),
+    :correct(2, [:bias(:zero)]),
+    :withdraw(3),
+    :withdraw(2),
+    :withdraw(2),
+    :withdraw(1),
+  ]
+  compare_history(actions.map(action => Turn { action }))
+}
+
 // ## Failures and strangers
 
 test "whatever fails, a withdrawal and its reopening are saved together" {
