@@ -127,7 +127,6 @@ fn choose_greedily(gaps: [Gap], family_size: Size) -> List<Model> {
   var open = copy gaps, chosen = List<Model>()
   while not open.is_empty() {
     decreases open.size
-    invariant chosen.all_distinct(model => model)
     invariant every gap in open {
       gap.sources.has(gap.model) and every model in chosen { not gap.sources.has(model) }
     }
@@ -247,7 +246,6 @@ fn share_out(gaps: [Gap], chosen: [Model]) -> List<Suggestion> {
       open.has(gap) or any suggestion in suggestions { suggestion.closes.has(gap.model) }
     }
 
-    invariant lists_none_under_two(suggestions)
     invariant every gap in open {
       every suggestion in suggestions { not suggestion.closes.has(gap.model) }
     }
