@@ -12,14 +12,14 @@
 4. Nobody is told to retest what a usable report covers, and a change that's blamed for a gap really is behind it.
 5. Running the suggested tests closes every gap that was asked about.
 6. Only engineers record designs, and only compliance staff decide on rules, reports and approvals.
-7. The record is never rewritten: who did what stays on file, and a withdrawn report stays withdrawn.
+7. The record is never rewritten: who did what stays on file, and a withdrawn report stays withdrawn. An approval keeps its variant and requirement, and a feature its unit.
 
 ## Other rules
 - Drift that equals its limit is tolerable, in either direction. A feature with several tolerances has to meet them all.
 - A number that neither model has a value for hasn't drifted. If only the later one has it, that's a `drifted` gap with no `tested_value` or `drift`, until the tested model's record is corrected.
 - A change to a feature in `invalidated_by` counts even if it restates a value or undoes an earlier change.
 - Of several usable reports, the one on the nearest model is cited, and then the newest. An approval keeps its report for as long as that's usable.
-- A gap names one change: the latest invalidating one, or else the one that last crossed the rule's first broken tolerance.
+- A gap names one change: the latest invalidating one, or else the one that last crossed the rule's first broken tolerance. Of several withdrawn reports that would have covered it, it names the newest.
 - A plan may suggest an ancestor of the variant that was asked about, or a model that's already covered. A tie goes to the newer model, and each gap is listed under just one test.
 - A reopened approval stays so until compliance staff approve it again, even if evidence returns. It keeps its id.
 - A correction can add a change or replace a value. It can't remove a change or give a variant another parent.

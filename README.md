@@ -86,12 +86,29 @@ A gap's `cause` has one of these kinds. The gap also names any `withdrawn_report
 
 ## What's proved, and what's tested
 
-These are proved of the code that decides, for any family, rule and reports, whenever it gives an answer:
-- A variant is covered exactly when it or an ancestor has a report that isn't withdrawn, with no invalidating change since, and with every tolerance met between the tested model and this one. That comparison neither rounds nor overflows.
-- The change that's blamed for a gap lies between the tested model and the variant. The rule forbids it, or it took a number out of a tolerance that the variant is still outside. A gap has no change to blame only if its ancestry has no standing report.
+### Proved
+These hold of the code that decides, for any family, rule and reports:
+- A variant is covered exactly when it or an ancestor has a report that isn't withdrawn, with no invalidating change since, and with every tolerance met between the tested model and this one. That comparison neither rounds nor overflows. The report that's cited is on the nearest such model.
+- The change that's blamed for a gap comes after every standing report in the variant's ancestry, and the variant has it. The rule forbids it, or it took a number out of a tolerance that the variant is still outside. A gap has no change to blame only if its ancestry has no standing report.
+- A gap names a withdrawn report exactly when one would have covered it, and names only such a report.
 - An approval that's rechecked keeps its report exactly when that's still usable, is only moved to a usable one, and is reopened exactly when there's none.
-- A test plan lists every gap that was asked about and nothing that's covered, each under a model whose report would carry to it.
+- A test plan lists every gap that was asked about under exactly one test, whose report would carry to it, and lists nothing that's covered. Each test closes a gap that no other in the plan would, and filing them all leaves no gap.
 
-The database checks at each commit that no approval rests on a withdrawn report, and that no variant, change, revision, report, withdrawal or step of an approval's history is edited or deleted.
+All of these come to an end, and the first four never panic. That planning doesn't panic is only tested. Plans are greedy, so a shorter one may exist.
 
-The rest is only tested: loading and saving rows, that the right approvals are rechecked, the replies, roles, races and crashes, which of several reports or changes is named, and that a plan has no needless test. Plans are greedy, so a shorter one may exist. Generated histories are compared with a plain version of the spec, and slow/largest.py times the costly routes at the limits in NOTES.md.
+The proofs stop at the database and at the reply. They don't show that the deciding code is given the right rows, or that its answer is what's saved and sent.
+
+### Checked by the database at each commit
+- No approval rests on a withdrawn report, or on one for another requirement.
+- No correction or revision leaves an approval on a report that it has cut off. This check states the rule a second time, in SQL (src/cut_off.stet). To hold in a race it needs every writer to be serializable, as the service is.
+- No variant, change, feature, revision, report, withdrawal or step of an approval's history is edited or deleted.
+- No approval is deleted, or given another variant or requirement.
+- A requirement's latest revision is the one in force.
+
+A request that would break one of these fails, and nothing is saved. The database doesn't check that a report carries when an approval is granted on it, or moved to it by a withdrawal.
+
+### Only tested
+- **Loading, saving and the replies,** including approvals' histories, which of one model's reports is cited, and which of several changes is blamed. Generated histories, with two families, two requirements and both kinds of limit, are compared with a plain version of the spec (src/plain.tests). They also try the database's check of corrections and revisions.
+- **Roles and tokens.** Every route is tried as every role, and replies are searched for the tokens' hashes.
+- **Races and crashes,** in simulation. Two real servers also race approvals against withdrawals, corrections and revisions.
+- **The quotas** on a family, a variant's changes, requirements and a rule, each at its edge. slow/largest.py times the costly routes at those limits.
