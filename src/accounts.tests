@@ -36,3 +36,14 @@ test "a token stops working once it's replaced or ended" {
     expect admin().post("/accounts/nobody/token", "").status() == 404
   })
 }
+
+test "nobody is told that ADMIN_TOKEN has been ended or replaced" {
+  with_server(() => {
+    boss = hire("boss", :admin)
+    for reply in [boss.delete("/accounts/admin/token"), boss.post("/accounts/admin/token", "")] {
+      expect reply.status() == 409 and reply.text_at("code") == "token_is_a_setting"
+    }
+
+    expect admin().get("/accounts").status() == 200
+  })
+}
