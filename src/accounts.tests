@@ -1,6 +1,6 @@
 import keys { KeyChecks }
-import server/scenarios { anonymous }
-import ./scene { admin, hire, server_keys, with_server }
+import server/scenarios { TestClient, anonymous }
+import ./scene { admin, hire, server_keys, with_server, with_token }
 
 with scenarios
 with Keys, KeyChecks = server_keys()
@@ -45,5 +45,33 @@ test "nobody is told that ADMIN_TOKEN has been ended or replaced" {
     }
 
     expect admin().get("/accounts").status() == 200
+  })
+}
+
+type TokenStep = replace | end
+
+test "whatever the account, just the token that the replies left standing works" {
+  with_server(() => {
+    boss = hire("boss", :admin)
+    var accounts: List<(Text, TestClient)> = [("admin", admin())]
+    for role in Role.all { accounts.push(("a-{role}", hire("a-{role}", role))) }
+
+    steps = [each(TokenStep.all), each(TokenStep.all)]
+    for (name, first) in accounts {
+      var holders: List<TestClient> = [first], standing: Int? = 0
+      for step in steps {
+        path = "/accounts/{name}/token"
+        reply = if step == :end { boss.delete(path) } else { boss.post(path, "") }
+        if reply.status() == 204 { standing = none }
+        if reply.status() == 201 {
+          standing = holders.size
+          holders.push(with_token(name, reply.text_at("token")))
+        }
+
+        for at, holder in holders {
+          expect holder.get("/features").status() == if standing == at { 200 } else { 401 }
+        }
+      }
+    }
   })
 }
