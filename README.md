@@ -50,7 +50,7 @@ Send a token as `Authorization: Bearer …`. A `?` marks a field that may be lef
 | Write | Role | Body |
 |-|-|-|
 | `POST /accounts` | admin | `name`, and a `role` of `engineer`, `compliance` or `admin` |
-| `POST` or `DELETE /accounts/:name/token` | admin | None. It replaces or ends the token |
+| `POST` or `DELETE /accounts/:name/token` | admin | None. It replaces or ends the token. The account `admin` gets 409, since its token is the setting `ADMIN_TOKEN` |
 | `POST /features` | compliance | `name`, `unit?`. A feature with a unit is numeric |
 | `POST /requirements` | compliance | `name`, `title`, `rule` |
 | `POST /requirements/:name/revisions` | compliance | `replaces` (the revision in force), `title`, `rule` |

@@ -44,7 +44,7 @@ fn name_in_role(caller: Reader, role: Role) -> Text {
 }
 
 // The first migration adds this account.
-const admin_name: Str = "admin"
+pub const admin_name: Str = "admin"
 
 data TokenOwner is Row { name: Text, role: Role }
 

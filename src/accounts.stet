@@ -1,4 +1,5 @@
 // Admins add accounts, and hand out their tokens.
+import error
 import json { Json }
 import sql { Row }
 import server/auth
@@ -32,6 +33,7 @@ fn add_account(admin: Admin, edit tx: Tx, new: Account) -> Created<Account> {
 
 // The account's last token stops working.
 fn replace_token(admin: Admin, edit tx: Tx, name: Name) -> http.Response {
+  require_stored_token(name)
   token = auth.new_token()
   tx.must_change(
     "update {access.accounts_for(admin)} set token_hash = {token.hash} where name = {name}"
@@ -41,5 +43,16 @@ fn replace_token(admin: Admin, edit tx: Tx, name: Name) -> http.Response {
 
 // The account itself stays, since the record names it.
 fn end_token(admin: Admin, edit tx: Tx, name: Name) {
+  require_stored_token(name)
   tx.must_change("update {access.accounts_for(admin)} set token_hash = null where name = {name}")
+}
+
+// No request can end ADMIN_TOKEN, so none may seem to.
+fn require_stored_token(name: Str) {
+  if name == access.admin_name {
+    fail error.conflict(
+      "This account's token is the setting ADMIN_TOKEN. Change that, and restart every copy.",
+      code: "token_is_a_setting",
+    )
+  }
 }

@@ -1,5 +1,9 @@
 import keys { KeyChecks }
+import server/db { Schema }
 import server/scenarios { TestClient, anonymous }
+import server/test_db
+import ./database
+import ./main as program
 import ./scene { admin, hire, server_keys, with_server, with_token }
 
 with scenarios
@@ -73,5 +77,16 @@ test "whatever the account, just the token that the replies left standing works"
         }
       }
     }
+  })
+}
+
+test "an upgrade ends a token that was stored for the built-in admin, and no other" {
+  earlier_steps = database.Migrations.steps[..32]
+  inserts: List<Sql> = [
+    "insert into account (name, role) values ('boss', 'admin')",
+    "update account set token_hash = name::bytea",
+  ]
+  test_db.run(program.main, earlier_steps, inserts: inserts, () => {
+    expect test_db.rows("select name from account where token_hash is not null") == [["boss"]]
   })
 }

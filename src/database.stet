@@ -176,5 +176,15 @@ pub Migrations is db.Schema {
     db.step("create_has_cut_off_approval", cut_off.create_function),
     db.step("correction_cuts_off_no_approval", cut_off.check_corrections),
     db.step("revision_cuts_off_no_approval", cut_off.check_revisions),
+
+    // A second token for this account would outlast a change of ADMIN_TOKEN.
+    db.step(
+      "admin_has_no_stored_token",
+      """
+        update account set token_hash = null where name = 'admin';
+        alter table account add constraint admin_has_no_stored_token
+          check (name <> 'admin' or token_hash is null)
+        """,
+    ),
   ]
 }
