@@ -1,6 +1,6 @@
 import keys { KeyChecks }
 import tasks
-import server/scenarios
+import server/scenarios { set_peer }
 import ./scene {
   define, design, emissions_rule, file, mass, server_keys, sign_off, try_to_approve, try_to_correct,
   try_to_revise, with_base_model, withdraw,
@@ -185,5 +185,29 @@ test "a withdrawal doesn't move an approval to a report that a correction is cut
 
     expect replies.map(reply => reply.status()) == [201, 200]
     expect cam.get("/approvals/{id}").text_at("status") == "reopened"
+  })
+}
+
+// A slow database stands in for a large family: the withdrawal takes many seconds.
+test "a long withdrawal gets through while someone keeps approving on its report" {
+  with_base_model((_, cam) => {
+    all = List.filled_by(100, at => "T{at}")
+    for name in all { define(cam, name, emissions_rule) }
+    file(cam, "R1", "A", all)
+
+    set_peer("sql", :slow(50ms))
+    (withdrawal, _) = tasks.all(
+      () => withdraw(cam, "R1"),
+      () => {
+        for name in all {
+          if try_to_approve(cam, "A", name).status() != 201 { break }
+        }
+      },
+    )
+
+    set_peer("sql", :ok)
+    expect withdrawal.status() == 200
+    expect withdrawal.int_at("reopened.size") < all.size
+    expect cam.get("/approvals?status=approved").int_at("items.size") == 0
   })
 }
