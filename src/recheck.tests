@@ -1,6 +1,6 @@
 import keys { KeyChecks }
 import tasks
-import server/scenarios { set_peer }
+import server/scenarios { Reply, TestClient, set_peer }
 import ./scene {
   define, design, emissions_rule, file, mass, server_keys, sign_off, try_to_approve, try_to_correct,
   try_to_revise, with_base_model, withdraw,
@@ -209,5 +209,102 @@ test "a long withdrawal gets through while someone keeps approving on its report
     expect withdrawal.status() == 200
     expect withdrawal.int_at("reopened.size") < all.size
     expect cam.get("/approvals?status=approved").int_at("items.size") == 0
+  })
+}
+
+type Recheck = withdrawal | correction | revision
+type OtherWrite = feature | requirement | variant | report | approval | token
+
+// Gives a recheck much to do: A has two reports for 100 more requirements, and is approved for them
+// all, and 50 more families are approved for emissions.
+fn add_many_approvals() {
+  statements: List<Sql> = [
+    """
+      with added as
+        (insert into requirement select 'T' || at, 1 from generate_series(0, 99) at returning name)
+      insert into revision select added.name, 1, title, rule, 'cam' from added, revision
+      where revision.name = 'emissions'
+      """,
+    "insert into variant select 'F' || at, 'F' || at, 0, null, 'eve' from generate_series(1, 50) at",
+    "insert into report (name, variant, recorded_by) select name, name, 'cam' from variant",
+    "insert into pass select name, 'emissions' from report",
+    "insert into approval (variant, requirement, report) select report, requirement, report from pass",
+    "insert into report (name, variant, recorded_by) values ('R1', 'A', 'cam'), ('R2', 'A', 'cam')",
+    "insert into pass select 'R' || at, name from requirement, generate_series(1, 2) at",
+    "insert into approval (variant, requirement, report) select 'A', 'T' || at, 'R1' from generate_series(0, 99) at",
+    "insert into variant select 'M' || at, 'A', at, 'A', 'eve' from generate_series(1, 200) at",
+  ]
+  for statement in statements { expect scene.refusal_of(statement) == scene.accepted }
+}
+
+fn Recheck.send(self, eve: TestClient, cam: TestClient, round: Int) -> Reply {
+  match self {
+    :withdrawal => withdraw(cam, "R{round}")
+    :correction => try_to_correct(eve, "A", mass("{round}"))
+    :revision => try_to_revise(cam, round, emissions_rule)
+  }
+}
+
+fn OtherWrite.send(self, eve: TestClient, cam: TestClient, round: Int) -> Reply {
+  named = json.object().put("name", "N{round}")
+  match self {
+    :feature => cam.post("/features", named.finish())
+    :requirement => scene.try_to_define(cam, "N{round}", emissions_rule)
+    :variant => eve.post("/variants", named.put("parent", "A").raw("changes", "[]").finish())
+    :report => scene.try_to_file(cam, "N{round}", "A", ["emissions"])
+    :approval => try_to_approve(cam, "M{round}")
+    :token => scene.admin().post("/accounts/ann/token", "")
+  }
+}
+
+port Progress {
+  is_done() -> Bool
+  finish()
+}
+
+shared type Flag { is_set: Bool = false }
+
+Flag is Progress {
+  fn is_done(self) -> Bool { @is_set }
+  fn finish(edit self) { @is_set = true }
+}
+
+fn until_done(work: fn(Int)) {
+  var round = 1
+  while not Progress.is_done() {
+    work(round)
+    round += 1
+    _ = tasks.sleep(10s)
+  }
+}
+
+// Each recheck takes longer than the 30 s that a request usually has.
+test "long rechecks get through one after another, and so does every write and read beside them"
+    with Progress = Flag {} {
+  set_time_limit(5m)
+  kind = each(Recheck.all)
+  with_base_model((engineer, staff) => {
+    (eve, cam) = (engineer.with_timeout(1h), staff.with_timeout(1h))
+    _ = scene.hire("ann", :engineer)
+    add_many_approvals()
+    set_peer("sql", :slow(200ms))
+
+    _ = tasks.all(
+      () => {
+        for round in 1..=2 {
+          expect kind.send(eve, cam, round).status() == if kind == :withdrawal { 200 } else { 201 }
+        }
+
+        Progress.finish()
+      },
+      () => tasks.all(
+        () => tasks.map(OtherWrite.all, other => until_done(round => {
+          expect other.send(eve, cam, round).status() == 201
+        })),
+        () => until_done(_ => {
+          expect eve.with_timeout(10s).get("/variants/A/coverage?requirement=drop").status() == 200
+        }),
+      ),
+    )
   })
 }
