@@ -23,6 +23,8 @@
 - A plan may suggest an ancestor of the variant that was asked about, or a model that's already covered. A tie goes to the newer model, and each gap is listed under just one test.
 - A reopened approval stays so until compliance staff approve it again, even if evidence returns. It keeps its id.
 - A correction can add a change or replace a value. It can't remove a change or give a variant another parent.
+- A large withdrawal, revision or correction may pause all other writes, for up to 2 minutes, so that they can't keep it from finishing. Writes to accounts wait up to 15 s for that, and reads don't wait. Pauses take up a fifth of the time at most, so a second large one waits its turn. One that needs over 2 minutes can get 503 while others are writing.
+- A write that was under way when its token was ended may still be saved.
 - A repeated write gets 409, apart from a correction, which is recorded again, and a request about a token. The `idempotency-key` header is ignored.
 - A name has 1 to 64 ASCII letters, digits, `-`, `_` or `.`, and starts with a letter or digit. It has to be given exactly, and two names can't differ only in case.
 - A number has at most 9 digits before the point and 6 after. One that would need rounding is refused.

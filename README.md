@@ -110,5 +110,5 @@ A request that would break one of these fails, and nothing is saved. The databas
 ### Only tested
 - **Loading, saving and the replies,** including approvals' histories, which of one model's reports is cited, and which of several changes is blamed. Generated histories, with two families, two requirements and both kinds of limit, are compared with a plain version of the spec (src/plain.tests). They also try the database's check of corrections and revisions.
 - **Roles and tokens.** Every route is tried as every role, and replies are searched for the tokens' hashes.
-- **Races and crashes,** in simulation. Two real servers also race approvals against withdrawals, corrections and revisions.
+- **Races and crashes,** in simulation. Two real servers also race approvals against withdrawals, corrections and revisions. Long ones are tested beside streams of other writes.
 - **The quotas** on a family, a variant's changes, requirements and a rule, each at its edge. slow/largest.py times the costly routes at those limits.

@@ -4,6 +4,7 @@
 Needs psql, the built program in PROGRAM, a free PORT and an empty database in DATABASE_URL.
 """
 import os, subprocess, sys, time
+from concurrent.futures import ThreadPoolExecutor
 
 sys.path.insert(0, os.path.join(os.path.dirname(__file__), "..", "test"))
 from harness import call, hire, ok, server
@@ -87,7 +88,15 @@ with server():
     assert len(revised["approvals"]["reopened"]) == 999
 
     overlooked = {"changes": [{"feature": PARTS[-1]}]}
-    corrected = timed("a correction under 450,000 approvals", eve, f"/variants/{MODELS[1]}/corrections", overlooked)
-    assert len(corrected["approvals"]["reopened"]) == 399 * 999
+    ok(cam, "/reports", {"name": "retest", "variant": MODELS[1], "requirements": TESTS[:1]})
+    with ThreadPoolExecutor(1) as pool:
+        correction = pool.submit(timed, "a correction under 450,000 approvals, while more are granted", eve, f"/variants/{MODELS[1]}/corrections", overlooked)
+        for model in MODELS[1:500]:
+            if correction.done():
+                break
+            ok(cam, "/approvals", {"variant": model, "requirement": TESTS[0]})
+            time.sleep(1)
+        assert correction.done(), "the correction had to wait for every approval"
+    assert len(correction.result()["approvals"]["reopened"]) == 399 * 999
     assert len(timed("coverage with gaps", eve, f"/variants/{LAST}/coverage")["gaps"]) == 400
     timed("a page of reopened approvals", eve, "/approvals?status=reopened")

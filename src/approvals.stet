@@ -15,11 +15,12 @@ import ./names { Name }
 import ./requirements
 import ./variants
 
-pub fn add_routes(edit router: http.Router<Text>) {
+pub fn add_reads(edit router: http.Router<Text>) {
   router.read("GET /approvals", list_approvals)
   router.query("GET /approvals/:id", show_approval)
-  router.change("POST /approvals", approve)
 }
+
+pub fn add_writes(edit router: http.Router<Text>) { router.change("POST /approvals", approve) }
 
 type Status = approved | reopened
 Status is Row

@@ -14,7 +14,7 @@ import ./names { Name }
 import ./requirements { Selection }
 import ./variants { RecordedChange }
 
-pub fn add_routes(edit router: http.Router<Text>) {
+pub fn add_reads(edit router: http.Router<Text>) {
   router.query("GET /variants/:name/coverage", show_coverage)
 }
 

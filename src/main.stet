@@ -18,20 +18,37 @@ import ./reports
 import ./requirements
 import ./test_plans
 import ./variants
+import ./recheck
 
 fn add_routes(edit router: http.Router<Text>) {
   // Everything that's added has a unique key, so a repeated request can't add it twice.
   router.ignore_idempotency_keys()
 
+  add_reads(edit router)
+  router.with(recheck.write_options, group => {
+    features.add_writes(edit group)
+    variants.add_writes(edit group)
+    requirements.add_writes(edit group)
+    reports.add_writes(edit group)
+    approvals.add_writes(edit group)
+  })
+
+  // A recheck reads no accounts, so ending a leaked token needn't wait for all of one.
   accounts.add_routes(edit router)
-  features.add_routes(edit router)
-  variants.add_routes(edit router)
-  requirements.add_routes(edit router)
-  reports.add_routes(edit router)
-  coverage.add_routes(edit router)
-  approvals.add_routes(edit router)
-  test_plans.add_routes(edit router)
   router.health("/healthz", () => true)
+}
+
+fn add_reads(edit router: http.Router<Text>) {
+  // A write that was added here wouldn't have the time to wait for a recheck.
+  claim before http.Router.adds(_, route, _) { not route.writes }
+
+  features.add_reads(edit router)
+  variants.add_reads(edit router)
+  requirements.add_reads(edit router)
+  reports.add_reads(edit router)
+  coverage.add_reads(edit router)
+  approvals.add_reads(edit router)
+  test_plans.add_reads(edit router)
 }
 
 // HOSTS lists the names that the server answers to, and DATABASE_URL names the database.
@@ -52,6 +69,7 @@ pub fn main() {
   // Transactions behave as if they ran one at a time, across all copies of the server. So what a
   // handler has checked is still true when it commits.
   var opened = db.open_from_settings(db.all_serializable())
+  opened.max_write_pause = recheck.max_time_alone
   opened.migrate<database.Migrations>()
 
   // Up to four cores serve requests. They share what's created above, and the database's

@@ -11,9 +11,14 @@ import ./family { Family, Model }
 import ./load
 import ./requirements { Requirement }
 
-// For the routes that call this. Reopening every approval of the largest family takes about a
-// minute.
-pub const route_options: http.Options = http.Options { time_limit: 10m }
+// A long recheck loses every conflict with a short write, so the library pauses the other writes
+// and runs it alone. Reopening every approval of the largest family takes about a minute.
+pub const max_time_alone: Duration = 2m
+
+// For every write to what a recheck reads. One waits for only half of its time, and would then go
+// ahead and defeat the recheck. And writes are paused for a fifth of the time at most, so a recheck
+// may have to wait four times as long as the one before it ran.
+pub const write_options: http.Options = http.Options { time_limit: max_time_alone * 10 }
 
 // Who caused a recheck and how, for the approvals' histories.
 pub data Trigger { by: Text, reason: Text }

@@ -12,13 +12,14 @@ import ./recheck { Affected, Trigger }
 import ./requirements
 import ./variants
 
-pub fn add_routes(edit router: http.Router<Text>) {
+pub fn add_reads(edit router: http.Router<Text>) {
   router.read("GET /reports", list_reports)
   router.query("GET /reports/:name", show_report)
+}
+
+pub fn add_writes(edit router: http.Router<Text>) {
   router.change("POST /reports", file_report)
-  router.with(recheck.route_options, group => {
-    group.change("POST /reports/:name/withdrawal", withdraw_report)
-  })
+  router.change("POST /reports/:name/withdrawal", withdraw_report)
 }
 
 data FiledReport is Json, Row {

@@ -13,14 +13,15 @@ import ./features
 import ./names { Name, Note }
 import ./recheck { Affected, Trigger }
 
-pub fn add_routes(edit router: http.Router<Text>) {
+pub fn add_reads(edit router: http.Router<Text>) {
   router.read("GET /requirements", list_requirements)
   router.query("GET /requirements/:name", show_requirement)
-  router.change("POST /requirements", add_requirement)
   router.query("GET /requirements/:name/revisions", list_revisions)
-  router.with(recheck.route_options, group => {
-    group.change("POST /requirements/:name/revisions", revise)
-  })
+}
+
+pub fn add_writes(edit router: http.Router<Text>) {
+  router.change("POST /requirements", add_requirement)
+  router.change("POST /requirements/:name/revisions", revise)
 }
 
 // A variant's coverage lists them all in one reply.

@@ -14,7 +14,7 @@ import ./plan { Suggestion }
 import ./requirements { Selection }
 import ./variants
 
-pub fn add_routes(edit router: http.Router<Text>) {
+pub fn add_reads(edit router: http.Router<Text>) {
   router.query("GET /variants/:name/test-plan", show_test_plan)
 }
 

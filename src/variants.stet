@@ -16,13 +16,14 @@ import ./names { Name, Note }
 import ./recheck { Affected, Trigger }
 import ./requirements { Selection }
 
-pub fn add_routes(edit router: http.Router<Text>) {
+pub fn add_reads(edit router: http.Router<Text>) {
   router.read("GET /variants", list_variants)
   router.query("GET /variants/:name", show_variant)
+}
+
+pub fn add_writes(edit router: http.Router<Text>) {
   router.change("POST /variants", add_variant)
-  router.with(recheck.route_options, group => {
-    group.change("POST /variants/:name/corrections", correct)
-  })
+  router.change("POST /variants/:name/corrections", correct)
 }
 
 // A whole family is loaded to assess any of its variants.
