@@ -13,6 +13,9 @@ with Keys, KeyChecks = server_keys()
 fn set_up_team(name: Str) -> Customer {
   (boss, eve, cam) =
     (hire("{name}-boss", :admin), hire("{name}-eve", :engineer), hire("{name}-cam", :compliance))
+  _ = hire("{name}-ann", :engineer)
+  expect boss.post("/accounts/{name}-ann/token", "").status() == 201
+
   for (feature, unit) in [("mass", `"g"`), ("radio", "null")] {
     body = json.object().put("name", "{name}-{feature}").raw("unit", unit)
     expect cam.post("/features", body.finish()).status() == 201
