@@ -4,6 +4,12 @@
 - **Does a report come back when a number does?** Say the tested model weighs 100 g, its child 150 g and its grandchild 101 g, with 5 g allowed. Drift compares only the tested model with the one in question, so the child has a gap and the grandchild is covered. To make every change of a number final, list its feature in `invalidated_by`.
 - **What about a failed test?** The spec speaks only of reports as evidence, so every report is a pass. If a later failure discredits borrowed evidence, compliance staff tighten the rule or withdraw the report.
 - **Which requirements apply to which device?** The spec doesn't say, so all apply to all. A caller can ask about just some, and each approval is for one requirement.
+- **Should correcting a tested model need compliance staff?** A correction is taken to describe the device that was really tested. So an engineer who corrects it from 100 g to 150 g keeps its report and its approvals, and closes the gap of a 150 g child. The alternative is to suspend the report until staff confirm it.
+- **Is a number that nobody recorded within tolerance?** Today it is, if neither model has a value. The alternative is a gap until an engineer records one.
+- **Should a variant's corrections run out?** After 200 changes, a wrong value can't be put right, and approvals stand on it. The alternative is to count only distinct features.
+- **May an admin act as someone else?** An admin is shown each token that they issue, and the record names only its account. The alternative is for people to set their own secrets.
+- **Should a list refuse a name that it doesn't know?** `/approvals?variant=l2&status=reopened` is empty even if L2 has reopened approvals, and so is `/variants?family=` for a model that isn't a base. The alternative is a 400, as coverage gives for an unknown requirement.
+- **Should reports have a quota?** They have none. But with some 50,000 for one requirement, in a line of 1,000 approved variants, a withdrawal runs out of CPU time and gets 500.
 
 ## Rules that must always hold
 1. A report counts only for the model that was tested and its descendants, and never past a change that invalidates it.
@@ -11,7 +17,7 @@
 3. No approval stands without valid evidence. Withdrawing a report reopens every approval that has no other, and only those.
 4. Nobody is told to retest what a usable report covers, and a change that's blamed for a gap really is behind it.
 5. Running the suggested tests closes every gap that was asked about.
-6. Only engineers record designs, and only compliance staff decide on rules, reports and approvals.
+6. Only engineers record designs, and only compliance staff decide on rules, reports and approvals. A token that has been ended or replaced signs nobody in.
 7. The record is never rewritten: who did what stays on file, and a withdrawn report stays withdrawn. An approval keeps its variant and requirement, and a feature its unit.
 
 ## Other rules

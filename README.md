@@ -88,13 +88,13 @@ A gap's `cause` has one of these kinds. The gap also names any `withdrawn_report
 
 ### Proved
 These hold of the code that decides, for any family, rule and reports:
-- A variant is covered exactly when it or an ancestor has a report that isn't withdrawn, with no invalidating change since, and with every tolerance met between the tested model and this one. That comparison neither rounds nor overflows. The report that's cited is on the nearest such model.
+- A variant is covered exactly when it or an ancestor has a report that isn't withdrawn, with no invalidating change since, and with every tolerance met between the tested model and this one. That comparison neither rounds nor overflows, and a number that neither model has counts as met. The report that's cited is on the nearest such model.
 - The change that's blamed for a gap comes after every standing report in the variant's ancestry, and the variant has it. The rule forbids it, or it took a number out of a tolerance that the variant is still outside. A gap has no change to blame only if its ancestry has no standing report.
 - A gap names a withdrawn report exactly when one would have covered it, and names only such a report.
 - An approval that's rechecked keeps its report exactly when that's still usable, is only moved to a usable one, and is reopened exactly when there's none.
 - A test plan lists every gap that was asked about under exactly one test, whose report would carry to it, and lists nothing that's covered. Each test closes a gap that no other in the plan would, and filing them all leaves no gap.
 
-All of these come to an end, and the first four never panic. That planning doesn't panic is only tested. Plans are greedy, so a shorter one may exist.
+All of these come to an end, and the first four never panic. That planning doesn't panic is only tested, and so is its preference for a model whose test serves several descendants. Plans are greedy, so a shorter one may exist.
 
 The proofs stop at the database and at the reply. They don't show that the deciding code is given the right rows, or that its answer is what's saved and sent.
 
