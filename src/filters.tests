@@ -1,7 +1,7 @@
 // What a list answers when it's asked for just the rows with some name.
 import keys { KeyChecks }
-import server/scenarios
-import ./scene { design, server_keys, with_team }
+import server/scenarios { TestClient }
+import ./scene { design, file, server_keys, sign_off, with_base_model, with_team }
 
 with scenarios
 with Keys, KeyChecks = server_keys()
@@ -28,5 +28,44 @@ test "a mistyped name is refused, and a right one with nothing to list isn't" {
     family = eve.get("/variants?family=B1")
     expect family.int_at("items.size") == 2
     expect family.text_at("items.0.name") == "B1" and family.text_at("items.1.name") == "B2"
+  })
+}
+
+// A, B1 and its child B2 each have a report and an approval, so no name that a
+// filter knows has an empty list.
+fn with_one_of_everything(scene: fn(TestClient)) {
+  with_base_model((eve, cam) => {
+    design(eve, "B1", none)
+    design(eve, "B2", "B1")
+    for name in ["A", "B1", "B2"] {
+      file(cam, "R-{name}", name)
+      _ = sign_off(cam, name)
+    }
+
+    scene(eve)
+  })
+}
+
+// This tries every route, including any that's added later, with each word that might be a filter.
+test "no filter of any list gives an empty one for a name that it doesn't know" {
+  with_one_of_everything(eve => {
+    for (method, route) in scenarios.served_routes() {
+      path = route.replace("/variants/:name", "/variants/B1").replace(":name", "emissions")
+      whole = eve.get(path)
+      if method != "GET" or not whole.body.contains(`"items"`) { continue }
+
+      for filter in ["variant", "family", "parent", "requirement", "report", "feature", "status"] {
+        for name in [
+          "B1", "B2", "b1", "b2", "B", "B1.", "B1%20", "R-B1", "emissions", "Emissions",
+        ] {
+          reply = eve.get("{path}?{filter}={name}")
+          if reply.status() == 400 {
+            expect reply.text_at("field").starts_with(filter)
+          } else {
+            expect reply.int_at("items.size") > 0
+          }
+        }
+      }
+    }
   })
 }
