@@ -74,7 +74,7 @@ Send a token as `Authorization: Bearer …`. A `?` marks a field that may be lef
 | `GET /requirements`, `/requirements/:name`, `/requirements/:name/revisions` | | |
 | `GET /features`, `/accounts` | | |
 
-Any account can read, but only an admin can list accounts. `/healthz` needs no token. A page has up to 100 `items`, or `limit`. If it has a `next`, send that as `after` for more. A refusal has an `error`, and often a `code` or the `field` at fault.
+Any account can read, but only an admin can list accounts. `/healthz` needs no token. A page has up to 100 `items`, or `limit`. If it has a `next`, send that as `after` for more. A refusal has an `error`, and often a `code` or the `field` at fault. A filter gets 400 unless it has the exact name of a variant, a base model or a requirement, whichever it asks for.
 
 A gap's `cause` has one of these kinds. The gap also names any `withdrawn_report` that would have covered it.
 
@@ -109,6 +109,7 @@ A request that would break one of these fails, and nothing is saved. The databas
 
 ### Only tested
 - **Loading, saving and the replies,** including approvals' histories, which of one model's reports is cited, and which of several changes is blamed. Generated histories, with two families, two requirements and both kinds of limit, are compared with a plain version of the spec (src/plain.tests). They also try the database's check of corrections and revisions.
+- **Filters.** Every list is tried with names that it doesn't know.
 - **Roles and tokens.** Every route is tried as every role, and replies are searched for the tokens' hashes.
 - **Races and crashes,** in simulation. Two real servers also race approvals against withdrawals, corrections and revisions. Long ones are tested beside streams of other writes.
 - **The quotas** on a family, a variant's changes, requirements and a rule, each at its edge. slow/largest.py times the costly routes at those limits.

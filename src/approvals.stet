@@ -16,7 +16,7 @@ import ./requirements
 import ./variants
 
 pub fn add_reads(edit router: http.Router<Text>) {
-  router.read("GET /approvals", list_approvals)
+  router.query("GET /approvals", list_approvals)
   router.query("GET /approvals/:id", show_approval)
 }
 
@@ -50,11 +50,15 @@ data Event is Json, Row {
 data WithHistory is Json { approval: format.Flat<Approval>, history: List<Event> }
 data Filter is http.Query { variant: Name?, status: Status? }
 
-fn list_approvals(_: Reader, filter: Filter, paging: Wanted<100>) -> Page<Approval> {
+fn list_approvals(_: Reader, edit tx: Tx, filter: Filter, paging: Wanted<100>) -> Page<Approval> {
   var rows = access.approvals()
-  if filter.variant is some(variant) { rows = rows.where("variant = {variant}") }
+  if filter.variant is some(variant) {
+    _ = variants.named_in(edit tx, "variant", variant)
+    rows = rows.where("variant = {variant}")
+  }
+
   if filter.status is some(status) { rows = rows.where("status = {status}") }
-  db.page<Approval>(rows, "id", paging.page())
+  tx.page<Approval>(rows, "id", paging.page())
 }
 
 fn show_approval(_: Reader, edit tx: Tx, id: Int) -> WithHistory { with_history(edit tx, id) }

@@ -13,7 +13,7 @@ import ./requirements
 import ./variants
 
 pub fn add_reads(edit router: http.Router<Text>) {
-  router.read("GET /reports", list_reports)
+  router.query("GET /reports", list_reports)
   router.query("GET /reports/:name", show_report)
 }
 
@@ -52,10 +52,14 @@ fn find(edit tx: Tx, name: Str) -> FiledReport {
 
 data Filter is http.Query { variant: Name? }
 
-fn list_reports(_: Reader, filter: Filter, paging: Wanted<100>) -> Page<FiledReport> {
+fn list_reports(_: Reader, edit tx: Tx, filter: Filter, paging: Wanted<100>) -> Page<FiledReport> {
   var rows = on_file()
-  if filter.variant is some(variant) { rows = rows.where("variant = {variant}") }
-  db.page<FiledReport>(rows, "name", paging.page())
+  if filter.variant is some(variant) {
+    _ = variants.named_in(edit tx, "variant", variant)
+    rows = rows.where("variant = {variant}")
+  }
+
+  tx.page<FiledReport>(rows, "name", paging.page())
 }
 
 fn show_report(_: Reader, edit tx: Tx, name: Name) -> FiledReport { find(edit tx, name) }

@@ -1,6 +1,6 @@
 import keys { KeyChecks }
 import server/scenarios
-import ./scene { file, server_keys, try_to_file, with_base_model, withdraw }
+import ./scene { design, file, server_keys, try_to_file, with_base_model, withdraw }
 
 with scenarios
 with Keys, KeyChecks = server_keys()
@@ -13,6 +13,8 @@ test "compliance staff file a report for several requirements" {
 
     expect eve.get("/reports/R1").json_at("requirements") == `["drop","emissions"]`
     expect eve.get("/reports?variant=A").text_at("items.0.recorded_by") == "cam"
+
+    design(eve, "B", "A")
     expect eve.get("/reports?variant=B").int_at("items.size") == 0
   })
 }

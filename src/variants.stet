@@ -17,7 +17,7 @@ import ./recheck { Affected, Trigger }
 import ./requirements { Selection }
 
 pub fn add_reads(edit router: http.Router<Text>) {
-  router.read("GET /variants", list_variants)
+  router.query("GET /variants", list_variants)
   router.query("GET /variants/:name", show_variant)
 }
 
@@ -69,10 +69,17 @@ pub fn change_with_id(edit tx: Tx, id: Int) -> RecordedChange {
 data Design is Json { summary: format.Flat<Summary>, changes: List<RecordedChange> }
 data Filter is http.Query { family: Name? }
 
-fn list_variants(_: Reader, filter: Filter, paging: Wanted<100>) -> Page<Summary> {
+fn list_variants(_: Reader, edit tx: Tx, filter: Filter, paging: Wanted<100>) -> Page<Summary> {
   var rows = access.variants()
-  if filter.family is some(base) { rows = rows.where("family = {base}") }
-  db.page<Summary>(rows, "name", paging.page())
+  if filter.family is some(base) {
+    if named_in(edit tx, "family", base).family != base {
+      fail names.bad_field("family", "isn't a base model")
+    }
+
+    rows = rows.where("family = {base}")
+  }
+
+  tx.page<Summary>(rows, "name", paging.page())
 }
 
 fn show_variant(_: Reader, edit tx: Tx, name: Name) -> Design { design_of(edit tx, name) }
