@@ -3,11 +3,11 @@
 
 Needs psql, the built program in PROGRAM, a free PORT and an empty database in DATABASE_URL.
 """
-import os, subprocess, sys, time
+import os, sys, time
 from concurrent.futures import ThreadPoolExecutor
 
 sys.path.insert(0, os.path.join(os.path.dirname(__file__), "..", "test"))
-from harness import call, hire, ok, server
+from harness import call, hire, ok, server, sql
 
 
 def names(prefix, count):
@@ -19,10 +19,6 @@ def timed(label, token, path, body=None):
     reply = ok(token, path, body)
     print(f"{time.monotonic() - start:6.2f} s  {label}", flush=True)
     return reply
-
-
-def sql(statement):
-    subprocess.run(["psql", "-q", os.environ["DATABASE_URL"], "-c", statement], check=True)
 
 
 NUMBERS, PARTS, TESTS, MODELS = names("n", 100), names("p", 100), names("t", 500), names("m", 1000)

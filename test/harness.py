@@ -30,6 +30,11 @@ def hire(name, role):
     return ok(ADMIN_TOKEN, f"/accounts/{name}/token", {})["token"]
 
 
+def sql(statement):
+    """Adds in bulk what would take too long through the API. Needs psql."""
+    subprocess.run(["psql", "-q", os.environ["DATABASE_URL"], "-c", statement], check=True)
+
+
 @contextlib.contextmanager
 def server(port=PORT):
     settings = {**os.environ, "ADMIN_TOKEN": ADMIN_TOKEN, "PORT": str(port)}
