@@ -32,7 +32,11 @@ def hire(name, role):
 
 def sql(statement):
     """Adds in bulk what would take too long through the API. Needs psql."""
-    subprocess.run(["psql", "-q", os.environ["DATABASE_URL"], "-c", statement], check=True)
+    subprocess.run(
+        ["psql", "-q1", "-v", "ON_ERROR_STOP=1", "-f-", os.environ["DATABASE_URL"]],
+        input=statement.encode(),
+        check=True,
+    )
 
 
 @contextlib.contextmanager
