@@ -8,7 +8,6 @@
 - **Is a number that nobody recorded within tolerance?** Today it is, if neither model has a value. The alternative is a gap until an engineer records one.
 - **Should a variant's corrections run out?** After 200 changes, a wrong value can't be put right, and approvals stand on it. The alternative is to count only distinct features.
 - **May an admin act as someone else?** An admin is shown each token that they issue, and the record names only its account. The alternative is for people to set their own secrets.
-- **Should reports have a quota?** They have none. But with some 50,000 for one requirement, in a line of 1,000 approved variants, a withdrawal runs out of CPU time and gets 500.
 
 ## Rules that must always hold
 1. A report counts only for the model that was tested and its descendants, and never past a change that invalidates it.
@@ -19,6 +18,7 @@
 6. Only engineers record designs, and only compliance staff decide on rules, reports and approvals. A token that has been ended or replaced signs nobody in.
 7. The record is never rewritten: who did what stays on file, and a withdrawn report stays withdrawn. An approval keeps its variant and requirement, and a feature its unit.
 8. A filter never answers with an empty list because it didn't know the name.
+9. The number of reports on file never keeps one from being withdrawn. They have no quota.
 
 ## Other rules
 - Drift that equals its limit is tolerable, in either direction. A feature with several tolerances has to meet them all.

@@ -112,4 +112,5 @@ A request that would break one of these fails, and nothing is saved. The databas
 - **Filters.** Every list is tried with names that it doesn't know.
 - **Roles and tokens.** Every route is tried as every role, and replies are searched for the tokens' hashes.
 - **Races and crashes,** in simulation. Two real servers also race approvals against withdrawals, corrections and revisions. Long ones are tested beside streams of other writes.
+- **Very many reports.** The deciding code is given only each model's newest standing report and its newest withdrawn one. The generated histories check that this changes no answer, and scripts withdraw, correct and revise under 50,000 and 80,000 reports.
 - **The quotas** on a family, a variant's changes, requirements and a rule, each at its edge. slow/largest.py times the costly routes at those limits.

@@ -70,23 +70,18 @@ pub fn find_withdrawn(reach: Reach, reports: [Report], model: Model) -> Report? 
 
 pub type Verdict = stands | moves(Report) | reopens
 
-// Decides what becomes of a model's approval, which rests on the report named `cited`.
-pub fn review(reach: Reach, reports: [Report], model: Model, cited: Str) -> Verdict {
+// Decides what becomes of a model's approval, which rests on `cited`. That needn't be in `reports`.
+pub fn review(reach: Reach, reports: [Report], model: Model, cited: Report) -> Verdict {
   require model < reach.family.variants.size
   claim never panics
   claim terminates
 
-  claim (result is :reopens) == not is_covered(reach, reports, model)
-  claim (result is :stands)
-    == any report in reports { report.name == cited and is_usable(reach, report, model) }
+  claim (result is :stands) == is_usable(reach, cited, model)
+  claim (result is :reopens)
+    == (not is_usable(reach, cited, model) and not is_covered(reach, reports, model))
   claim if result is :moves(report) { reports.has(report) and is_usable(reach, report, model) }
 
-  for report in reports {
-    if report.name == cited and not report.is_withdrawn and reach.extends(report.tested, model) {
-      return :stands
-    }
-  }
-
+  if not cited.is_withdrawn and reach.extends(cited.tested, model) { return :stands }
   if find(reach, reports, model) is some(report) { :moves(report) } else { :reopens }
 }
 

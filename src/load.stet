@@ -30,14 +30,20 @@ pub fn family_of(edit tx: Tx, base: Str) -> Family {
   Family { variants }
 }
 
-// Returns a family's reports for one requirement, newest first.
+// Returns a family's reports for one requirement, newest first. There can be any number on file,
+// but all of one model's carry equally far. So this has just the two that could be named: its
+// newest that stands, and its newest that was withdrawn.
 pub fn reports_of(edit tx: Tx, base: Str, requirement: Str) -> List<Report> {
   tx.all<Report>("""
-    select report.name, position as tested, withdrawal.report is not null as is_withdrawn
-    from {access.passes()}
-      join {access.reports()} on report.name = pass.report
-      join {access.variants()} on variant.name = report.variant
-      left join {access.withdrawals()} on withdrawal.report = report.name
-    where family = {base} and requirement = {requirement} order by filing_order desc
+    select name, tested, is_withdrawn from (
+      select distinct on (tested, is_withdrawn)
+        report.name, position as tested, withdrawal.report is not null as is_withdrawn, filing_order
+      from {access.passes()}
+        join {access.reports()} on report.name = pass.report
+        join {access.variants()} on variant.name = report.variant
+        left join {access.withdrawals()} on withdrawal.report = report.name
+      where family = {base} and requirement = {requirement}
+      order by tested, is_withdrawn, filing_order desc) newest
+    order by filing_order desc
     """)
 }

@@ -6,7 +6,7 @@ import server/db { Tx }
 import server/http
 import ./access
 import ./carry { Reach }
-import ./evidence
+import ./evidence { Report }
 import ./family { Family, Model }
 import ./load
 import ./requirements { Requirement }
@@ -18,7 +18,10 @@ pub const max_time_alone: Duration = 2m
 // For every write to what a recheck reads. One waits for only half of its time, and would then go
 // ahead and defeat the recheck. And writes are paused for a fifth of the time at most, so a recheck
 // may have to wait four times as long as the one before it ran.
-pub const write_options: http.Options = http.Options { time_limit: max_time_alone * 10 }
+//
+// A transaction can't yield, so `cpu` has to cover all of one requirement's approvals in a family.
+// With a report on every model of the largest, they need nearly all of the usual 250 ms.
+pub const write_options: http.Options = http.Options { time_limit: max_time_alone * 10, cpu: 2s }
 
 // Who caused a recheck and how, for the approvals' histories.
 pub data Trigger { by: Text, reason: Text }
@@ -57,7 +60,7 @@ pub fn approvals(
   affected
 }
 
-data Standing is Row { id: Int, model: Model, report: Text }
+data Standing is Row { id: Int, model: Model, cited: Report }
 
 // Returns the approvals whose report is no longer usable, by the one that takes its place, if any.
 fn replacements(
@@ -68,16 +71,21 @@ fn replacements(
 ) -> Map<Text?, List<Int>> {
   var replaced = Map<Text?, List<Int>>()
   standing = tx.all<Standing>("""
-    select id, position as model, report
-    from {access.approvals()} join {access.variants()} on variant.name = approval.variant
-    where family = {base} and requirement = {requirement.name} and report is not null
+    select id, variant.position as model,
+      report.name, source.position as tested, withdrawal.report is not null as is_withdrawn
+    from {access.approvals()}
+      join {access.variants()} on variant.name = approval.variant
+      join {access.reports()} on report.name = approval.report
+      join {access.variants()} source on source.name = report.variant
+      left join {access.withdrawals()} on withdrawal.report = report.name
+    where variant.family = {base} and requirement = {requirement.name}
     """)
   if standing.is_empty() { return replaced }
 
   reach = Reach(models, requirement.rule.value)
   reports = load.reports_of(edit tx, base, requirement.name)
   for approval in standing {
-    match evidence.review(reach, reports, approval.model, approval.report) {
+    match evidence.review(reach, reports, approval.model, approval.cited) {
       :stands => {}
       :moves(report) => replaced.get_or_insert(report.name, []).push(approval.id)
       :reopens => replaced.get_or_insert(none, []).push(approval.id)
