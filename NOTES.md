@@ -1,13 +1,7 @@
 # Notes
 
 ## Open questions about the spec
-- **Does a report come back when a number does?** Say the tested model weighs 100 g, its child 150 g and its grandchild 101 g, with 5 g allowed. Drift compares only the tested model with the one in question, so the child has a gap and the grandchild is covered. To make every change of a number final, list its feature in `invalidated_by`.
-- **What about a failed test?** The spec speaks only of reports as evidence, so every report is a pass. If a later failure discredits borrowed evidence, compliance staff tighten the rule or withdraw the report.
-- **Which requirements apply to which device?** The spec doesn't say, so all apply to all. A caller can ask about just some, and each approval is for one requirement.
-- **Should correcting a tested model need compliance staff?** A correction is taken to describe the device that was really tested. So an engineer who corrects it from 100 g to 150 g keeps its report and its approvals, and closes the gap of a 150 g child. The alternative is to suspend the report until staff confirm it.
-- **Is a number that nobody recorded within tolerance?** Today it is, if neither model has a value. The alternative is a gap until an engineer records one.
-- **Should a variant's corrections run out?** After 200 changes, a wrong value can't be put right, and approvals stand on it. The alternative is to count only distinct features.
-- **May an admin act as someone else?** An admin is shown each token that they issue, and the record names only its account. The alternative is for people to set their own secrets.
+None.
 
 ## Rules that must always hold
 1. A report counts only for the model that was tested and its descendants, and never past a change that invalidates it.
@@ -19,8 +13,11 @@
 7. The record is never rewritten: who did what stays on file, and a withdrawn report stays withdrawn. An approval keeps its variant and requirement, and a feature its unit.
 8. A filter never answers with an empty list because it didn't know the name.
 9. The number of reports on file never keeps one from being withdrawn. They have no quota.
+10. When evidence rests on a tested model's record that was corrected after filing, in a feature that the rule names, coverage and the approval say so.
 
 ## Other rules
+- For now, every report is a pass, and every requirement applies to every device.
+- A number that comes back within tolerance is covered again, since drift compares only the tested model with the one in question. To make every change of a number final, list its feature in `invalidated_by`.
 - Drift that equals its limit is tolerable, in either direction. A feature with several tolerances has to meet them all.
 - A number that neither model has a value for hasn't drifted. If only the later one has it, that's a `drifted` gap with no `tested_value` or `drift`, until the tested model's record is corrected.
 - A change to a feature in `invalidated_by` counts even if it restates a value or undoes an earlier change.
@@ -29,9 +26,12 @@
 - A plan may suggest an ancestor of the variant that was asked about, or a model that's already covered. A tie goes to the newer model, and each gap is listed under just one test.
 - A reopened approval stays so until compliance staff approve it again, even if evidence returns. It keeps its id.
 - A correction can add a change or replace a value. It can't remove a change or give a variant another parent.
+- A correction describes the device that was really tested. So a tested model that's corrected keeps its reports, and its descendants' drift is measured from the corrected value.
+- `corrected_since_filing` takes each feature that the rule in force names, and the tested model's latest change to it: its own, or else the one that it inherits. It lists those recorded after the report was filed, even if they restate a value, each once and in the order recorded. A reopened approval's is empty.
 - A large withdrawal, revision or correction may pause all other writes, for up to 2 minutes, so that they can't keep it from finishing. Writes to accounts wait up to 15 s for that, and reads don't wait. Pauses take up a fifth of the time at most, so a second large one waits its turn. One that needs over 2 minutes can get 503 while others are writing.
+- An admin is trusted with the tokens that they issue.
 - A write that was under way when its token was ended may still be saved.
 - A repeated write gets 409, apart from a correction, which is recorded again, and a request about a token. The `idempotency-key` header is ignored.
 - A name has 1 to 64 ASCII letters, digits, `-`, `_` or `.`, and starts with a letter or digit. It has to be given exactly, and two names can't differ only in case.
 - A number has at most 9 digits before the point and 6 after. One that would need rounding is refused.
-- A family has at most 1,000 variants, and a variant 100 changes, or 200 with its corrections. There are at most 500 requirements, each with up to 100 invalidating features and 20 tolerances. A report has up to 100 requirements. A note, a title or a reason has up to 500 characters, and a unit 20.
+- A family has at most 1,000 variants, and a variant 100 changes, or 200 with its corrections, after which it can't be corrected. There are at most 500 requirements, each with up to 100 invalidating features and 20 tolerances. A report has up to 100 requirements. A note, a title or a reason has up to 500 characters, and a unit 20.

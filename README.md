@@ -45,7 +45,9 @@ A lamp was tested at 100 g, and its drop test allows 5% of drift. Two steps of 3
 
 ## The API
 
-Send a token as `Authorization: Bearer …`. A `?` marks a field that may be left out.
+Send a token as `Authorization: Bearer …`. An admin is shown each token that they issue, and is trusted with it, so an admin could act under any name.
+
+A `?` marks a field that may be left out.
 
 | Write | Role | Body |
 |-|-|-|
