@@ -6,6 +6,7 @@ import server/http
 import server/verbs { Verbs }
 import ./access { Reader }
 import ./carry { Reach }
+import ./corrections
 import ./drift { Amount, Number, Tolerance }
 import ./evidence { Drift, Obstacle, Report }
 import ./family { Family }
@@ -19,7 +20,7 @@ pub fn add_reads(edit router: http.Router<Text>) {
 }
 
 data Coverage is Json { covered: List<Covered> = [], gaps: List<Gap> = [] }
-data Covered { requirement: Text, report: Citation }
+data Covered { requirement: Text, report: Citation, corrected_since_filing: List<RecordedChange> }
 data Citation { name: Text, tested: Text }
 
 // `withdrawn_report` would have covered it.
@@ -49,7 +50,18 @@ fn show_coverage(_: Reader, edit tx: Tx, name: Name, selection: Selection) -> Co
     reach = Reach(models, requirement.rule.value)
     reports = load.reports_of(edit tx, place.family, requirement.name)
     if evidence.find(reach, reports, place.position) is some(report) {
-      coverage.covered.push(Covered { requirement: requirement.name, report: cite(models, report) })
+      coverage.covered.push(Covered {
+        requirement: requirement.name,
+        report: cite(models, report),
+        corrected_since_filing: corrections.since_filing(
+          edit tx,
+          models,
+          reach.rule,
+          report.name,
+          report.tested,
+        ),
+      })
+
       continue
     }
 

@@ -13,7 +13,7 @@ test "a variant borrows what it can, and is told the change behind its gap" {
 
     shown = eve.get("/variants/C/coverage")
     expect shown.json_at("covered")
-      == `[{"requirement":"drop","report":{"name":"R1","tested":"A"}}]`
+      == `[{"requirement":"drop","report":{"name":"R1","tested":"A"},"corrected_since_filing":[]}]`
     expect shown.int_at("gaps.size") == 1 and shown.text_at("gaps.0.requirement") == "emissions"
     expect shown.text_at("gaps.0.cause.kind") == "invalidated"
     expect shown.text_at("gaps.0.cause.change.variant") == "B"

@@ -96,3 +96,27 @@ pub fn Family.values_of(self, feature: Str) -> List<Amount?> {
 
   values
 }
+
+// A model's latest change to a feature is its own, or else the one that it inherits.
+pub spec fn Family.change_in(self, model: Int, feature: Str) -> Change? {
+  decreases model
+
+  // A model has no value but the one that this change gave it.
+  claim @value_in(model, feature) == if result is some(change) { change.value } else { none }
+
+  if (try @variants.get(model)).changes.get(feature) is some(change) { return change }
+  @change_in(try @parent_of(model), feature)
+}
+
+pub fn Family.latest_change(self, model: Model, feature: Str) -> Change? {
+  require model < @variants.size
+  claim result == @change_in(model, feature)
+
+  var ancestor = model
+  loop {
+    invariant @change_in(ancestor, feature) == @change_in(model, feature)
+
+    if @variants[ancestor].changes.get(feature) is some(change) { return change }
+    ancestor = try @variants[ancestor].parent
+  }
+}

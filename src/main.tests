@@ -71,7 +71,8 @@ fn one_for_each_feature(take edits: List<Edit>) -> List<Edit> {
 fn Trial.design(edit self, parent: Int?, edits: List<Edit>) {
   parent_name: Text? = if parent is some(at) { "{at}" } else { none }
   scene.design(@eve, "{@lab.devices.size}", parent_name, changes_json(edits))
-  @lab.devices.push(Device { parent, edits })
+  @lab.devices.push(Device { parent, edits: [] })
+  @lab.record(@lab.devices.size - 1, edits)
 }
 
 fn Trial.act(edit self, action: Action) {
@@ -81,11 +82,11 @@ fn Trial.act(edit self, action: Action) {
     :report(pick, which) => {
       passed: List<Requirement> = if which is :one(only) { [only] } else { [:drop, :emissions] }
       scene.file(@cam, "R{@lab.reports.size}", "{pick % count}", passed.map(name => "{name}"))
-      @lab.reports.push(Paper { tested: pick % count, passed })
+      @lab.reports.push(Paper { tested: pick % count, passed, filed_at: @lab.log.size })
     }
     :correct(pick, drawn) => {
       edits = one_for_each_feature(drawn)
-      @lab.devices[pick % count].edits.extend(edits)
+      @lab.record(pick % count, edits)
       affected = @recheck("eve")
       if not affected.is_empty() {
         expect scene.refuses_bare_correction("{pick % count}", changes_json(edits))
@@ -166,13 +167,27 @@ fn citation(lab: Lab, report: Int) -> Text {
   json.object().put("name", "R{report}").put("tested", "{lab.reports[report].tested}").finish()
 }
 
+fn compare_corrections(lab: Lab, requirement: Requirement, report: Int, list: json.Node) {
+  expected = lab.corrected_since(requirement, report)
+  expect list.items().count() == expected.size
+  for at, entry in expected {
+    change = list.item(at)
+    expect change.at("variant").text() == "{entry.device}"
+    expect change.at("feature").text() == entry.made.feature().name
+    expect json_if_any(change.at("value")) == entry.made.value().map(number)
+  }
+}
+
 fn Trial.compare_coverage(self, device: Int) {
   shown = json.parse(@cam.get("/variants/{device}/coverage").body)
   var covered = List<Text>(), gaps = 0
   for requirement in Requirement.all {
     if @lab.usable(requirement, device).first() is some(report) {
-      entry = json.object().put("requirement", requirement.name)
-      covered.push(entry.raw("report", citation(@lab, report)).finish())
+      list = shown.at("covered").item(covered.size).at("corrected_since_filing")
+      compare_corrections(@lab, requirement, report, list)
+      entry =
+        json.object().put("requirement", requirement.name).raw("report", citation(@lab, report))
+      covered.push(entry.raw("corrected_since_filing", list.json()).finish())
     } else {
       compare_gap(@lab, requirement, device, shown.at("gaps").item(gaps))
       gaps += 1
@@ -318,6 +333,23 @@ test "they agree on a history with ties, shared tests, and every way to lose a r
     :withdraw(2),
     :withdraw(2),
     :withdraw(1),
+  ]
+  compare_history(actions.map(action => Turn { action }))
+}
+
+test "they agree on corrections that are inherited, overridden, restated, and named later" {
+  twice_named = Rule { invalidated_by: [:mass], tolerances: [usual(:mass, :percent)] }
+  actions: List<Action> = [
+    :report(2, :both),
+    :report(3, :both),
+    :correct(0, [:radio, :mass(:heavy)]),
+    :correct(1, [:mass(:usual), :bias(:low)]),
+    :correct(2, [:mass(:heavier), :color]),
+    :correct(0, [:mass(:heavier)]),
+    :revise(:drop, Rule { invalidated_by: [:color], tolerances: [] }),
+    :revise(:emissions, twice_named),
+    :report(2, :one(:drop)),
+    :withdraw(2),
   ]
   compare_history(actions.map(action => Turn { action }))
 }

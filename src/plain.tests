@@ -57,12 +57,16 @@ pub data Rule { invalidated_by: Invalidators, tolerances: Tolerances }
 pub type Requirement = drop | emissions
 
 pub data Device { parent: Int?, edits: List<Edit> }
-pub data Paper { tested: Int, passed: List<Requirement>, stands: Bool = true }
+pub data Entry { device: Int, made: Edit }
+
+// `filed_at` is how many entries the lab's log had then.
+pub data Paper { tested: Int, passed: List<Requirement>, filed_at: Int, stands: Bool = true }
 
 pub data Lab {
   revisions: List<List<Rule>>,  // by requirement, oldest first
   devices: List<Device> = [],
   reports: List<Paper> = [],
+  log: List<Entry> = [],  // every edit of every device, oldest first
 }
 
 pub fn up_to(count: Size) -> List<Int> { List.filled_by(count, at => at) }
@@ -71,6 +75,11 @@ pub fn Lab.revision(self, requirement: Requirement) -> Int { @revisions[Int(requ
 
 fn Lab.rule(self, requirement: Requirement) -> Rule {
   @revisions[Int(requirement)][@revision(requirement) - 1]
+}
+
+pub fn Lab.record(edit self, device: Int, edits: [Edit]) {
+  @devices[device].edits.extend(edits)
+  for made in edits { @log.push(Entry { device, made }) }
 }
 
 // Returns the device and its ancestors, nearest first.
@@ -146,4 +155,22 @@ pub fn Lab.lost(self, requirement: Requirement, device: Int) -> Int? {
   @newest_first(requirement).first_where(at => {
     not @reports[at].stands and @carries(requirement, @reports[at].tested, device)
   })
+}
+
+// Returns the entries since the report was filed that the tested device still goes by, in a feature
+// that the rule names.
+pub fn Lab.corrected_since(self, requirement: Requirement, report: Int) -> List<Entry> {
+  (rule, paper) = (@rule(requirement), @reports[report])
+  var found = List<Entry>()
+  for at in paper.filed_at..@log.size {
+    (device, feature) = (@log[at].device, @log[at].made.feature())
+    is_named =
+      rule.invalidated_by.has(feature) or rule.tolerances.any(one => one.of.feature == feature)
+    owner = @line(paper.tested).first_where(step => @own_edit(step, feature) is not none)
+    is_replaced =
+      @log[at + 1..].any(later => later.device == device and later.made.feature() == feature)
+    if is_named and owner == device and not is_replaced { found.push(@log[at]) }
+  }
+
+  found
 }
