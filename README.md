@@ -72,11 +72,13 @@ A `?` marks a field that may be left out.
 | `GET /variants/:name/test-plan` | The same | A page of requirements, each with the `tests` that would close the gaps of this variant and its descendants |
 | `GET /variants`, `/variants/:name` | `family` (the base model's name) | One variant comes with its changes |
 | `GET /reports`, `/reports/:name` | `variant` | |
-| `GET /approvals`, `/approvals/:id` | `variant`, and a `status` of `approved` or `reopened` | One approval comes with its `history` |
+| `GET /approvals`, `/approvals/:id` | `variant`, and a `status` of `approved` or `reopened` | One approval comes with its `history` and `corrected_since_filing` |
 | `GET /requirements`, `/requirements/:name`, `/requirements/:name/revisions` | | |
 | `GET /features`, `/accounts` | | |
 
 Any account can read, but only an admin can list accounts. `/healthz` needs no token. A page has up to 100 `items`, or `limit`. If it has a `next`, send that as `after` for more. A refusal has an `error`, and often a `code` or the `field` at fault. A filter gets 400 unless it has the exact name of a variant, a base model or a requirement, whichever it asks for.
+
+Each `covered` entry has a list, `corrected_since_filing`, that says where the tested model's record was corrected after the report was filed. For each feature that the rule in force names, it has the tested model's latest change, its own or inherited, if that came after the filing. An approval has the same list for the report that it rests on, in `GET /approvals/:id` and in the reply to `POST /approvals`.
 
 A gap's `cause` has one of these kinds. The gap also names any `withdrawn_report` that would have covered it.
 

@@ -6,14 +6,16 @@ import sql { Row }
 import server/db { Page, Tx }
 import server/http { Created }
 import server/owned { Wanted }
+import server/row
 import server/verbs { Verbs }
 import ./access { Compliance, Reader }
 import ./carry { Reach }
+import ./corrections
 import ./evidence
 import ./load
 import ./names { Name }
 import ./requirements
-import ./variants
+import ./variants { RecordedChange }
 
 pub fn add_reads(edit router: http.Router<Text>) {
   router.query("GET /approvals", list_approvals)
@@ -47,7 +49,12 @@ data Event is Json, Row {
   recorded_at: Moment,
 }
 
-data WithHistory is Json { approval: format.Flat<Approval>, history: List<Event> }
+data WithHistory is Json {
+  approval: format.Flat<Approval>,
+  corrected_since_filing: List<RecordedChange>,
+  history: List<Event>,
+}
+
 data Filter is http.Query { variant: Name?, status: Status? }
 
 fn list_approvals(_: Reader, edit tx: Tx, filter: Filter, paging: Wanted<100>) -> Page<Approval> {
@@ -61,12 +68,32 @@ fn list_approvals(_: Reader, edit tx: Tx, filter: Filter, paging: Wanted<100>) -
   tx.page<Approval>(rows, "id", paging.page())
 }
 
-fn show_approval(_: Reader, edit tx: Tx, id: Int) -> WithHistory { with_history(edit tx, id) }
+fn find(edit tx: Tx, id: Int) -> Approval { error.found(tx.find<Approval>(access.approvals(), id)) }
 
-fn with_history(edit tx: Tx, id: Int) -> WithHistory {
-  approval = error.found(tx.find<Approval>(access.approvals(), id))
-  history = tx.all<Event>("select * from {access.events()} where approval = {id} order by id")
-  WithHistory { approval: format.Flat(approval), history }
+fn show_approval(_: Reader, edit tx: Tx, id: Int) -> WithHistory {
+  approval = find(edit tx, id)
+  corrected = corrections_under(edit tx, approval)
+  with_history(edit tx, approval, corrected)
+}
+
+// The approval's own report may be older than the one that coverage now cites.
+fn corrections_under(edit tx: Tx, approval: Approval) -> List<RecordedChange> {
+  report = approval.report else return []
+  tested = row.required(tx.one<variants.Place>("""
+    select family, position
+    from {access.reports()} join {access.variants()} on variant.name = report.variant
+    where report.name = {report}
+    """))
+  requirement = requirements.find(edit tx, approval.requirement)
+    else panic("an approval's requirement is a foreign key")
+  models = load.family_of(edit tx, tested.family)
+  corrections.since_filing(edit tx, models, requirement.rule.value, report, tested.position)
+}
+
+fn with_history(edit tx: Tx, approval: Approval, corrected: List<RecordedChange>) -> WithHistory {
+  history =
+    tx.all<Event>("select * from {access.events()} where approval = {approval.id} order by id")
+  WithHistory { approval: format.Flat(approval), corrected_since_filing: corrected, history }
 }
 
 data NewApproval is Json { variant: Name, requirement: Name }
@@ -93,5 +120,8 @@ fn approve(staff: Compliance, edit tx: Tx, new: NewApproval) -> Created<WithHist
     values ({id}, 'approved', {report.name}, {requirement.revision}, {staff.name})
     """)
 
-  Created(with_history(edit tx, id))
+  corrected =
+    corrections.since_filing(edit tx, models, requirement.rule.value, report.name, report.tested)
+  approval = find(edit tx, id)
+  Created(with_history(edit tx, approval, corrected))
 }

@@ -46,20 +46,39 @@ fn listed_in_coverage(reader: TestClient, variant: Str, report: Str) -> List<Tex
   in_short(shown.json_at("covered.0.corrected_since_filing"))
 }
 
-test "coverage shows the correction that closed a gap, until there's a newer report" {
+fn listed_in_approval(reader: TestClient, id: Int, report: Str) -> List<Text> {
+  shown = reader.get("/approvals/{id}")
+  expect shown.text_at("report") == report
+  in_short(shown.json_at("corrected_since_filing"))
+}
+
+test "the correction that closed a gap is shown for as long as the older report is relied on" {
   with_drop_test((eve, cam) => {
     design(eve, "L1", none, mass("100"))
     design(eve, "L2", "L1", mass("150"))
     file(cam, "R1", "L1")
     expect listed_in_coverage(cam, "L1", "R1").is_empty()
+    first = scene.try_to_approve(cam, "L1", "drop")
+    expect first.json_at("corrected_since_filing") == "[]"
 
     correct(eve, "L1", `{"feature":"mass","value":150,"note":"Weighed again"}`)
     expect listed_in_coverage(cam, "L2", "R1") == ["L1 mass 150"]
     expect cam.get("/variants/L2/coverage").json_at("covered.0.corrected_since_filing.0")
       == cam.get("/variants/L1").json_at("changes.1")
 
+    list = cam.get("/variants/L2/coverage").json_at("covered.0.corrected_since_filing")
+    expect cam.get("/approvals/{first.int_at("id")}").json_at("corrected_since_filing") == list
+    second = scene.try_to_approve(cam, "L2", "drop")
+    expect second.json_at("corrected_since_filing") == list
+    expect not cam.get("/approvals").contains("corrected_since_filing")
+
     file(cam, "R2", "L1")
     expect listed_in_coverage(cam, "L2", "R2").is_empty()
+    ids: List<Int> = [first.int_at("id"), second.int_at("id")]
+    for id in ids { expect listed_in_approval(cam, id, "R1") == ["L1 mass 150"] }
+
+    expect scene.withdraw(cam, "R1").json_at("moved") == json.encode(ids)
+    for id in ids { expect listed_in_approval(cam, id, "R2").is_empty() }
   })
 }
 
@@ -74,5 +93,25 @@ test "an ancestor's correction is listed if the tested model inherits it and the
 
     expect listed_in_coverage(cam, "M1", "R3") == ["M0 mass 101", "M0 case"]
     expect listed_in_coverage(cam, "M2", "R4") == ["M0 case"]
+  })
+}
+
+test "an approval lists just the tested model's latest value, and nothing once it's reopened" {
+  with_drop_test((eve, cam) => {
+    design(eve, "N1", none, mass("100"))
+    design(eve, "N2", "N1", mass("103"))
+    file(cam, "R5", "N1")
+    id = scene.sign_off(cam, "N2", "drop")
+
+    correct(eve, "N2", mass("104"))
+    expect listed_in_coverage(cam, "N2", "R5").is_empty()
+    expect listed_in_approval(cam, id, "R5").is_empty()
+
+    for grams in ["101", "102"] { correct(eve, "N1", mass(grams)) }
+    expect listed_in_coverage(cam, "N2", "R5") == ["N1 mass 102"]
+    expect listed_in_approval(cam, id, "R5") == ["N1 mass 102"]
+
+    expect try_to_correct(eve, "N1", mass("90")).json_at("approvals.reopened") == "[{id}]"
+    expect cam.get("/approvals/{id}").json_at("corrected_since_filing") == "[]"
   })
 }

@@ -159,6 +159,12 @@ fn Trial.try_to_approve(edit self, device: Int, requirement: Requirement) {
   edit approval = @approvals.get_or_insert((device, requirement), blank)
   approval.record("approved", report, @lab.revision(requirement), "cam")
   expect reply.int_at("id") == approval.id and reply.text_at("report") == "R{report}"
+  compare_corrections(
+    @lab,
+    requirement,
+    report,
+    json.parse(reply.body).at("corrected_since_filing"),
+  )
 }
 
 // ## Comparing what's read
@@ -271,6 +277,15 @@ fn Trial.compare_approvals(self) {
   })
 
   expect json.decode<List<Listed>>(@cam.get("/approvals").json_at("items")) == expected
+
+  for (_, requirement), approval in @approvals {
+    shown = json.parse(@cam.get("/approvals/{approval.id}").body)
+    list = shown.at("corrected_since_filing")
+    match approval.report {
+      some(report) => compare_corrections(@lab, requirement, report, list)
+      none => expect list.json() == "[]"
+    }
+  }
 }
 
 fn Trial.play(edit self, turn: Turn) {
