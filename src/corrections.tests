@@ -1,6 +1,7 @@
 import json { Json }
 import keys { KeyChecks }
-import server/scenarios { Reply, TestClient }
+import tasks
+import server/scenarios { TestClient, set_peer }
 import ./drift { Amount }
 import ./scene { design, mass, server_keys, try_to_correct }
 
@@ -113,5 +114,66 @@ test "an approval lists just the tested model's latest value, and nothing once i
 
     expect try_to_correct(eve, "N1", mass("90")).json_at("approvals.reopened") == "[{id}]"
     expect cam.get("/approvals/{id}").json_at("corrected_since_filing") == "[]"
+  })
+}
+
+// A slow database stands in for a large family: the correction takes a few seconds.
+test "a correction that's still being saved when a report is filed comes after it" {
+  with_drop_test((eve, cam) => {
+    for at in 0..40 { scene.define(cam, "T{at}", scene.emissions_rule) }
+    design(eve, "L1", none, mass("100"))
+
+    set_peer("sql", :slow(50ms))
+    _ = tasks.all(
+      () => correct(eve, "L1", mass("150")),
+      () => {
+        _ = tasks.sleep(500ms)
+
+        // Another family's change may begin later and be saved sooner.
+        if each(false, true) { design(eve, "Z", none, mass("1")) }
+        file(cam, "R1", "L1")
+        expect cam.get("/variants/L1").int_at("changes.size") == 1
+      },
+    )
+
+    set_peer("sql", :ok)
+    expect listed_in_coverage(cam, "L1", "R1") == ["L1 mass 150"]
+  })
+}
+
+test "however a correction races a new model and its report, it's either seen or listed" {
+  with_drop_test((eve, cam) => {
+    design(eve, "L1", none, mass("100"))
+    (_, was_seen) = simulate(
+      only: [],
+      () => tasks.all(
+        () => correct(eve, "L1", mass("150")),
+        () => {
+          design(eve, "L2", "L1", new_color)
+          file(cam, "R1", "L2")
+          cam.get("/variants/L1").int_at("changes.size") == 2
+        },
+      ),
+    )
+
+    expect was_seen or listed_in_coverage(cam, "L2", "R1") == ["L1 mass 150"]
+  })
+}
+
+test "a report from before reports had a mark shows the corrections that came after it" {
+  with_drop_test((eve, cam) => {
+    design(eve, "L1", none, mass("100"))
+    correct(eve, "L1", new_case)
+    expect scene.refusal_of("""
+      with filed as
+        (insert into report (name, variant, recorded_by) values ('R1', 'L1', 'cam') returning name)
+      insert into pass select name, 'drop' from filed
+      """)
+      == scene.accepted
+    id = scene.sign_off(cam, "L1", "drop")
+
+    correct(eve, "L1", mass("100"))
+    expect listed_in_coverage(cam, "L1", "R1") == ["L1 mass 100"]
+    expect listed_in_approval(cam, id, "R1") == ["L1 mass 100"]
   })
 }

@@ -186,5 +186,8 @@ pub Migrations is db.Schema {
           check (name <> 'admin' or token_hash is null)
         """,
     ),
+
+    // This is null for a report that was filed before it was added.
+    db.step("add_report_last_change", "alter table report add column last_change bigint"),
   ]
 }

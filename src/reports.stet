@@ -7,6 +7,7 @@ import server/http { Created }
 import server/owned { Wanted }
 import server/verbs { Verbs }
 import ./access { Compliance, Reader }
+import ./corrections
 import ./names { Name, Note }
 import ./recheck { Affected, Trigger }
 import ./requirements
@@ -68,10 +69,11 @@ type Passed = List<Name> where 1 <= it.size <= 100
 data NewReport is Json { name: Name, variant: Name, requirements: Passed, note: Note? }
 
 fn file_report(staff: Compliance, edit tx: Tx, new: NewReport) -> Created<FiledReport> {
-  _ = variants.named_in(edit tx, "variant", new.variant)
+  place = variants.named_in(edit tx, "variant", new.variant)
+  last_change = corrections.last_on_file(edit tx, place)
   added = tx.execute_and_count("""
-    insert into {access.reports_for(staff)} (name, variant, note, recorded_by)
-    values ({new.name}, {new.variant}, {new.note}, {staff.name})
+    insert into {access.reports_for(staff)} (name, variant, note, last_change, recorded_by)
+    values ({new.name}, {new.variant}, {new.note}, {last_change}, {staff.name})
     on conflict do nothing
     """)
   if added == 0 { fail names.taken() }
