@@ -96,3 +96,15 @@ with server():
     assert len(correction.result()["approvals"]["reopened"]) == 399 * 999
     assert len(timed("coverage with gaps", eve, f"/variants/{LAST}/coverage")["gaps"]) == 400
     timed("a page of reopened approvals", eve, "/approvals?status=reopened")
+
+    # Every feature of every rule is corrected after filing, with the notes that take the most JSON.
+    tested, longest = MODELS[-2], "\x01" * 500
+    for at in range(5):
+        timed("a report", cam, "/reports", {"name": f"S{at}", "variant": tested, "requirements": TESTS[at::5]})
+    approval = ok(cam, "/approvals", {"variant": tested, "requirement": TESTS[2]})
+    for model, made in [(MODELS[-3], [{"feature": name} for name in PARTS]), (tested, changes(10_998))]:
+        ok(eve, f"/variants/{model}/corrections", {"changes": [{**change, "note": longest} for change in made]})
+    covered = timed("coverage with the most corrections", eve, f"/variants/{tested}/coverage")["covered"]
+    assert sorted(len(entry["corrected_since_filing"]) for entry in covered) == [100] + [120] * 499
+    shown = timed("an approval with the most corrections", eve, f"/approvals/{approval['id']}")
+    assert len(shown["corrected_since_filing"]) == 120
