@@ -1,7 +1,7 @@
 # Notes
 
 ## Open questions about the spec
-None.
+- **Is there a time after which a withdrawal may give up?** Reports have no quota, and each one for the same requirement adds a few millionths of a second to a recheck. So tens of millions would take one past the 2 minutes that it can run alone, and it could then get 503 while others are writing. A write has 20 minutes in all.
 
 ## Rules that must always hold
 1. A report counts only for the model that was tested and its descendants, and never past a change that invalidates it.

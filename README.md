@@ -96,9 +96,10 @@ These hold of the code that decides, for any family, rule and reports:
 - The change that's blamed for a gap comes after every standing report in the variant's ancestry, and the variant has it. The rule forbids it, or it took a number out of a tolerance that the variant is still outside. A gap has no change to blame only if its ancestry has no standing report.
 - A gap names a withdrawn report exactly when one would have covered it, and names only such a report.
 - An approval that's rechecked keeps its report exactly when that's still usable, is only moved to a usable one, and is reopened exactly when there's none.
+- The changes that are considered for `corrected_since_filing` are exactly the tested model's latest, its own or inherited, to the features that the rule names. Each number that drift is measured from comes from one of them. Picking out those that came after the filing is only tested.
 - A test plan lists every gap that was asked about under exactly one test, whose report would carry to it, and lists nothing that's covered. Each test closes a gap that no other in the plan would, and filing them all leaves no gap.
 
-All of these come to an end, and the first four never panic. That planning doesn't panic is only tested, and so is its preference for a model whose test serves several descendants. Plans are greedy, so a shorter one may exist.
+All of these come to an end, and the first five never panic. That planning doesn't panic is only tested, and so is its preference for a model whose test serves several descendants. Plans are greedy, so a shorter one may exist.
 
 The proofs stop at the database and at the reply. They don't show that the deciding code is given the right rows, or that its answer is what's saved and sent.
 
@@ -112,9 +113,9 @@ The proofs stop at the database and at the reply. They don't show that the decid
 A request that would break one of these fails, and nothing is saved. The database doesn't check that a report carries when an approval is granted on it, or moved to it by a withdrawal.
 
 ### Only tested
-- **Loading, saving and the replies,** including approvals' histories, which of one model's reports is cited, and which of several changes is blamed. Generated histories, with two families, two requirements and both kinds of limit, are compared with a plain version of the spec (src/plain.tests). They also try the database's check of corrections and revisions.
+- **Loading, saving and the replies,** including approvals' histories, each `corrected_since_filing`, which of one model's reports is cited, and which of several changes is blamed. Generated histories, with two families, two requirements and both kinds of limit, are compared with a plain version of the spec (src/plain.tests). They also try the database's check of corrections and revisions.
 - **Filters.** Every list is tried with names that it doesn't know.
 - **Roles and tokens.** Every route is tried as every role, and replies are searched for the tokens' hashes.
-- **Races and crashes,** in simulation. Two real servers also race approvals against withdrawals, corrections and revisions. Long ones are tested beside streams of other writes.
-- **Very many reports.** The deciding code is given only each model's newest standing report and its newest withdrawn one. The generated histories check that this changes no answer, and scripts withdraw, correct and revise under 50,000 and 80,000 reports.
+- **Races and crashes,** in simulation, including a correction that's saved while a report is being filed. Two real servers also race approvals against withdrawals, corrections and revisions. Long ones are tested beside streams of other writes.
+- **Very many reports.** The deciding code is given only each model's newest standing report and its newest withdrawn one. The generated histories check that this changes no answer, and scripts withdraw, correct and revise under 50,000 and 80,000 reports. Those need `psql`.
 - **The quotas** on a family, a variant's changes, requirements and a rule, each at its edge. slow/largest.py times the costly routes at those limits.
