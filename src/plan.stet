@@ -246,6 +246,7 @@ fn share_out(gaps: [Gap], chosen: [Model]) -> List<Suggestion> {
       open.has(gap) or any suggestion in suggestions { suggestion.closes.has(gap.model) }
     }
 
+    // An open gap hasn't been listed yet, which is why none is listed twice.
     invariant every gap in open {
       every suggestion in suggestions { not suggestion.closes.has(gap.model) }
     }
