@@ -1,38 +1,43 @@
 # Notes
 
 ## Open questions about the spec
-- **Is there a time after which a withdrawal may give up?** Reports have no quota, and each one for the same requirement adds a few millionths of a second to a recheck. So tens of millions would take one past the 2 minutes that it can run alone, and it could then get 503 while others are writing. A write has 20 minutes in all.
+None.
 
 ## Rules that must always hold
 1. A report counts only for the model that was tested and its descendants, and never past a change that invalidates it.
 2. Small steps can't hide a large change: drift is measured from the tested model, with nothing rounded.
 3. No approval stands without valid evidence. Withdrawing a report reopens every approval that has no other, and only those.
 4. Nobody is told to retest what a usable report covers, and a change that's blamed for a gap really is behind it.
-5. Running the suggested tests closes every gap that was asked about.
+5. Passing the suggested tests closes every gap that was asked about.
 6. Only engineers record designs, and only compliance staff decide on rules, reports and approvals. A token that has been ended or replaced signs nobody in.
 7. The record is never rewritten: who did what stays on file, and a withdrawn report stays withdrawn. An approval keeps its variant and requirement, and a feature its unit.
 8. A filter never answers with an empty list because it didn't know the name.
-9. The number of reports on file never keeps one from being withdrawn. They have no quota.
+9. The number of reports on file never keeps one from being withdrawn, or a failure from being filed, within the limit on a recheck's time that README.md gives. Neither passes nor failures have a quota.
 10. When evidence rests on a tested model's record that was corrected after filing, in a feature that the rule names, coverage and the approval say so.
+11. No coverage or approval rests on a pass that a standing failure blocks, even when requests race. A failure blocks its model's older passes and all of its ancestors' passes, for that model and its descendants. Only withdrawing it unblocks them.
+12. Filing a failure changes only approvals for the failed requirement, on that model and its descendants, and reopens exactly those with no other valid evidence.
 
 ## Other rules
-- For now, every report is a pass, and every requirement applies to every device.
+- For now, every requirement applies to every device.
+- If a pass and a failure of one model are being filed at once, the one that's saved last is the newer.
+- A failure on the tested model itself puts no retest in doubt. One on a descendant does, even if it's older than the report, or that descendant has passed since.
+- A report that names no requirement, or over 100 between its two lists, is refused with the `field` `requirements`. One that's in both lists is refused at its place in `failed`.
 - A number that comes back within tolerance is covered again, since drift compares only the tested model with the one in question. To make every change of a number final, list its feature in `invalidated_by`.
 - Drift that equals its limit is tolerable, in either direction. A feature with several tolerances has to meet them all.
 - A number that neither model has a value for hasn't drifted. If only the later one has it, that's a `drifted` gap with no `tested_value` or `drift`, until the tested model's record is corrected.
 - A change to a feature in `invalidated_by` counts even if it restates a value or undoes an earlier change.
 - Of several usable reports, the one on the nearest model is cited, and then the newest. An approval keeps its report for as long as that's usable.
 - A gap names one change: the latest invalidating one, or else the one that last crossed the rule's first broken tolerance. Of several withdrawn reports that would have covered it, it names the newest.
-- A plan may suggest an ancestor of the variant that was asked about, or a model that's already covered. A tie goes to the newer model, and each gap is listed under just one test.
+- A plan may suggest an ancestor of the variant that was asked about, a model that's already covered, or one that has failed. A suggested test is taken to pass, and to be newer than all that's on file. A tie goes to the newer model, and each gap is listed under just one test.
 - A reopened approval stays so until compliance staff approve it again, even if evidence returns. It keeps its id.
 - A correction can add a change or replace a value. It can't remove a change or give a variant another parent.
 - A correction describes the device that was really tested. So a tested model that's corrected keeps its reports, and its descendants' drift is measured from the corrected value.
 - `corrected_since_filing` takes each feature that the rule in force names, and the tested model's latest change to it: its own, or else the one that it inherits. It lists those recorded after the report was filed, even if they restate a value, each once and in the order recorded. A reopened approval's is empty.
 - A correction that was still being saved when a report was filed counts as coming after it, though its `recorded_at` may be earlier. For reports that were filed before the service had that list, only the two times are compared.
-- A large withdrawal, revision or correction may pause all other writes, for up to 2 minutes, so that they can't keep it from finishing. Writes to accounts wait up to 15 s for that, and reads don't wait. Pauses take up a fifth of the time at most, so a second large one waits its turn. One that needs over 2 minutes can get 503 while others are writing.
+- A large failure, withdrawal, revision or correction may pause all other writes, for up to 2 minutes, so that they can't keep it from finishing. Writes to accounts wait up to 15 s for that, and reads don't wait. Pauses take up a fifth of the time at most, so a second large one waits its turn.
 - An admin is trusted with the tokens that they issue.
 - A write that was under way when its token was ended may still be saved.
 - A repeated write gets 409, apart from a correction, which is recorded again, and a request about a token. The `idempotency-key` header is ignored.
 - A name has 1 to 64 ASCII letters, digits, `-`, `_` or `.`, and starts with a letter or digit. It has to be given exactly, and two names can't differ only in case.
 - A number has at most 9 digits before the point and 6 after. One that would need rounding is refused.
-- A family has at most 1,000 variants, and a variant 100 changes, or 200 with its corrections, after which it can't be corrected. There are at most 500 requirements, each with up to 100 invalidating features and 20 tolerances. A report has up to 100 requirements. A note, a title or a reason has up to 500 characters, and a unit 20.
+- A family has at most 1,000 variants, and a variant 100 changes, or 200 with its corrections, after which it can't be corrected. There are at most 500 requirements, each with up to 100 invalidating features and 20 tolerances. A report has up to 100 requirements, passed and failed together. A note, a title or a reason has up to 500 characters, and a unit 20.
