@@ -116,6 +116,12 @@ Passes is tables.Shared { name = "pass" }
 pub fn passes() -> sql.Rows<Passes> { Passes.rows().read_only() }
 pub fn passes_for(_: Compliance) -> sql.Writable<Passes, sql.Everyone> { Passes.rows() }
 
+pub type Failures {}
+Failures is tables.Shared { name = "failure" }
+
+pub fn failures() -> sql.Rows<Failures> { Failures.rows().read_only() }
+pub fn failures_for(_: Compliance) -> sql.Writable<Failures, sql.Everyone> { Failures.rows() }
+
 pub type Approvals {}
 Approvals is tables.Shared { name = "approval" }
 

@@ -25,10 +25,12 @@ fn set_up_team(name: Str) -> Customer {
   rule = scene.emissions_rule.replace("mass", "{name}-mass").replace("radio", "{name}-radio")
   weighing =
     json.object().put("feature", "{name}-mass").put("value", 100).put("note", name).finish()
-  scene.define(cam, requirement, rule)
+  both: List<Text> = [requirement, "{name}-drop"]
+  for listed in both { scene.define(cam, listed, rule) }
   design(eve, base, none, weighing)
   design(eve, child, base)
-  for report in ["R1", "R2", "R3"] { scene.file(cam, "{name}-{report}", base, [requirement]) }
+  expect scene.try_to_file(cam, "{name}-F1", base, [], both).status() == 201
+  for report in ["R1", "R2", "R3"] { scene.file(cam, "{name}-{report}", base, both) }
   _ = scene.sign_off(cam, child, requirement)
   expect scene.withdraw(cam, "{name}-R3").status() == 200
   expect scene.try_to_correct(eve, child, weighing).status() == 201

@@ -189,5 +189,20 @@ pub Migrations is db.Schema {
 
     // This is null for a report that was filed before it was added.
     db.step("add_report_last_change", "alter table report add column last_change bigint"),
+
+    // Failures are kept apart from passes, so an approval's foreign key can't refer to one. An
+    // older build would borrow past them, so it mustn't start.
+    db.step(
+      "create_failure",
+      """
+        create table failure (
+          report text not null references report,
+          requirement text not null references requirement,
+          primary key (report, requirement));
+        create index failure_by_requirement on failure (requirement)
+        """,
+    ).block_rollback(),
+    db_rules.on_update("failure_is_final", "failure", "false"),
+    db_rules.on_delete("failure_is_kept", "failure", "false"),
   ]
 }

@@ -24,12 +24,14 @@ test "the database refuses to rewrite the record" {
     file(cam, "R1", "A")
     _ = sign_off(cam, "A")
     _ = withdraw(cam, "R1")
+    scene.file_failure(cam, "F1", "A")
 
     expect refusal_of("update variant set recorded_by = 'cam'").contains("variant_is_final")
     expect refusal_of("update design_change set value = 1").contains("design_change_is_final")
     expect refusal_of("update revision set title = 'x'").contains("revision_is_final")
     expect refusal_of("update report set variant = 'B'").contains("report_is_final")
     expect refusal_of("update pass set requirement = 'drop'").contains("pass_is_final")
+    expect refusal_of("update failure set requirement = 'drop'").contains("failure_is_final")
     expect refusal_of("update withdrawal set reason = 'x'").contains("withdrawal_is_final")
     expect refusal_of("update approval_event set revision = 2").contains("approval_event_is_final")
 
@@ -37,6 +39,7 @@ test "the database refuses to rewrite the record" {
     expect refusal_of("delete from design_change").contains("design_change_is_kept")
     expect refusal_of("delete from revision").contains("revision_is_kept")
     expect refusal_of("delete from pass").contains("pass_is_kept")
+    expect refusal_of("delete from failure").contains("failure_is_kept")
     expect refusal_of("delete from withdrawal").contains("withdrawal_is_kept")
     expect refusal_of("delete from approval_event").contains("approval_event_is_kept")
   })

@@ -1,7 +1,7 @@
 // What a list answers when it's asked for just the rows with some name.
 import keys { KeyChecks }
 import server/scenarios { TestClient }
-import ./scene { design, file, server_keys, sign_off, with_base_model, with_team }
+import ./scene { design, file, file_failure, server_keys, sign_off, with_base_model, with_team }
 
 with scenarios
 with Keys, KeyChecks = server_keys()
@@ -31,8 +31,8 @@ test "a mistyped name is refused, and a right one with nothing to list isn't" {
   })
 }
 
-// A, B1 and its child B2 each have a report and an approval, so no name that a
-// filter knows has an empty list.
+// A, B1 and its child B2 each have a report and an approval, and B3 has a failure. So no name
+// that's tried below and that a filter knows has an empty list.
 fn with_one_of_everything(scene: fn(TestClient)) {
   with_base_model((eve, cam) => {
     design(eve, "B1", none)
@@ -42,6 +42,8 @@ fn with_one_of_everything(scene: fn(TestClient)) {
       _ = sign_off(cam, name)
     }
 
+    design(eve, "B3", "B1")
+    file_failure(cam, "F-B3", "B3")
     scene(eve)
   })
 }
@@ -54,7 +56,9 @@ test "no filter of any list gives an empty one for a name that it doesn't know" 
       whole = eve.get(path)
       if method != "GET" or not whole.body.contains(`"items"`) { continue }
 
-      for filter in ["variant", "family", "parent", "requirement", "report", "feature", "status"] {
+      for filter in [
+        "variant", "family", "parent", "requirement", "report", "feature", "status", "failed",
+      ] {
         for name in [
           "B1", "B2", "b1", "b2", "B", "B1.", "B1%20", "R-B1", "emissions", "Emissions",
         ] {

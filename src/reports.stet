@@ -1,4 +1,4 @@
-// Compliance staff file and withdraw test reports. Each says that a variant passed some tests.
+// Compliance staff file and withdraw test reports. Each says what a variant passed or failed.
 import error
 import json { Json }
 import sql { Row }
@@ -27,6 +27,7 @@ data FiledReport is Json, Row {
   name: Text,
   variant: Text,
   requirements: List<Text>,
+  failed: List<Text>,
   note: Text?,
   recorded_by: Text,
   recorded_at: Moment,
@@ -40,6 +41,8 @@ fn on_file() -> sql.Rows<FiledReport> {
     select report.*,
       array(select requirement from {access.passes()} where pass.report = report.name order by 1)
         as requirements,
+      array(select requirement from {access.failures()} where failure.report = report.name order by 1)
+        as failed,
       withdrawal.recorded_by as withdrawn_by,
       withdrawal.recorded_at as withdrawn_at,
       withdrawal.reason as withdrawal_reason
@@ -51,7 +54,7 @@ fn find(edit tx: Tx, name: Str) -> FiledReport {
   error.found(tx.one<FiledReport>("select * from {on_file()} filed where name = {name}"))
 }
 
-data Filter is http.Query { variant: Name? }
+data Filter is http.Query { variant: Name?, failed: Name? }
 
 fn list_reports(_: Reader, edit tx: Tx, filter: Filter, paging: Wanted<100>) -> Page<FiledReport> {
   var rows = on_file()
@@ -60,15 +63,38 @@ fn list_reports(_: Reader, edit tx: Tx, filter: Filter, paging: Wanted<100>) -> 
     rows = rows.where("variant = {variant}")
   }
 
+  if filter.failed is some(failed) {
+    _ = requirements.named_in(edit tx, "failed", failed)
+    rows =
+      rows.where("name in (select report from {access.failures()} where requirement = {failed})")
+  }
+
   tx.page<FiledReport>(rows, "name", paging.page())
 }
 
 fn show_report(_: Reader, edit tx: Tx, name: Name) -> FiledReport { find(edit tx, name) }
 
-type Passed = List<Name> where 1 <= it.size <= 100
-data NewReport is Json { name: Name, variant: Name, requirements: Passed, note: Note? }
+const max_results = 100
+
+type Listed = List<Name> where it.size <= max_results
+
+// `requirements` has those that the variant passed.
+data NewReport is Json {
+  name: Name,
+  variant: Name,
+  requirements: Listed = [],
+  failed: Listed = [],
+  note: Note?,
+}
 
 fn file_report(staff: Compliance, edit tx: Tx, new: NewReport) -> Created<FiledReport> {
+  if not 1 <= new.requirements.size + new.failed.size <= max_results {
+    fail names.bad_field(
+      "requirements",
+      "must have 1 to {max_results} items, counting those in failed",
+    )
+  }
+
   place = variants.named_in(edit tx, "variant", new.variant)
   last_change = corrections.last_on_file(edit tx, place)
   added = tx.execute_and_count("""
@@ -78,17 +104,32 @@ fn file_report(staff: Compliance, edit tx: Tx, new: NewReport) -> Created<FiledR
     """)
   if added == 0 { fail names.taken() }
 
+  record_results(staff, edit tx, new)
+  Created(find(edit tx, new.name))
+}
+
+fn record_results(staff: Compliance, edit tx: Tx, new: NewReport) {
+  var seen = Set<Text>()
   for at, requirement in new.requirements {
-    field = "requirements[{at}]"
-    if new.requirements[..at].has(requirement) { fail names.bad_field(field, "is listed twice") }
-    _ = requirements.named_in(edit tx, field, requirement)
+    check_listed(edit tx, "requirements[{at}]", requirement, edit seen)
     tx.execute("""
       insert into {access.passes_for(staff)} (report, requirement)
       values ({new.name}, {requirement})
       """)
   }
 
-  Created(find(edit tx, new.name))
+  for at, requirement in new.failed {
+    check_listed(edit tx, "failed[{at}]", requirement, edit seen)
+    tx.execute("""
+      insert into {access.failures_for(staff)} (report, requirement)
+      values ({new.name}, {requirement})
+      """)
+  }
+}
+
+fn check_listed(edit tx: Tx, field: Str, requirement: Name, edit seen: Set<Text>) {
+  if not seen.add(requirement) { fail names.bad_field(field, "is listed twice") }
+  _ = requirements.named_in(edit tx, field, requirement)
 }
 
 data Withdrawal is Json { reason: Note }

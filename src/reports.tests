@@ -44,3 +44,72 @@ test "a withdrawn report stays on file, and is named in the gap that it leaves" 
     expect eve.get("/variants/A/coverage").text_at("gaps.1.withdrawn_report.name") == "R1"
   })
 }
+
+test "a report is shown with what it passed and what it failed, and either may be left out" {
+  with_base_model((eve, cam) => {
+    for (name, lists, passed, failed) in [
+      ("R1", `"requirements":["drop"]`, `["drop"]`, "[]"),
+      ("R2", `"failed":["emissions","drop"]`, "[]", `["drop","emissions"]`),
+      ("R3", `"requirements":["emissions"],"failed":["drop"]`, `["emissions"]`, `["drop"]`),
+      ("R4", `"requirements":["drop"],"failed":[]`, `["drop"]`, "[]"),
+    ] {
+      filed = cam.post("/reports", `{"variant":"A","name":"` + name + `",` + lists + "}")
+      expect filed.status() == 201
+      for shown in [filed, eve.get("/reports/{name}")] {
+        expect shown.json_at("requirements") == passed and shown.json_at("failed") == failed
+      }
+    }
+  })
+}
+
+test "a report's two lists have to name some known requirements, and none twice" {
+  with_base_model((eve, cam) => {
+    design(eve, "B", "A")
+    for (lists, field) in [
+      ("", "requirements"),
+      (`,"requirements":[],"failed":[]`, "requirements"),
+      (`,"requirements":["drop"],"failed":["drop"]`, "failed[0]"),
+      (`,"failed":["drop","drop"]`, "failed[1]"),
+      (`,"failed":["nope"]`, "failed[0]"),
+    ] {
+      reply = cam.post("/reports", `{"name":"F1","variant":"B"` + lists + "}")
+      expect reply.status() == 400 and reply.text_at("field") == field
+    }
+
+    expect try_to_file(eve, "F1", "B", [], ["drop"]).status() == 403
+    expect cam.get("/reports").json_at("items") == "[]"
+  })
+}
+
+test "a report names up to 100 requirements between its two lists" {
+  with_base_model((_, cam) => {
+    all = List.filled_by(101, at => "T{at}")
+    for name in all { scene.define(cam, name, scene.emissions_rule) }
+
+    for (passes, field) in [(0, "failed"), (40, "requirements"), (100, "requirements")] {
+      refused = try_to_file(cam, "R{passes}", "A", all[..passes], all[passes..])
+      expect refused.status() == 400 and refused.text_at("field") == field
+      expect try_to_file(cam, "R{passes}", "A", all[..passes], all[passes..100]).status() == 201
+    }
+  })
+}
+
+test "the reports that failed a requirement are listed, withdrawn or not" {
+  with_base_model((eve, cam) => {
+    design(eve, "B", "A")
+    file(cam, "P1", "A", ["drop"])
+    for name in ["F1", "F2"] { scene.file_failure(cam, name, "B", "drop") }
+    expect try_to_file(cam, "F3", "B", ["drop"], ["emissions"]).status() == 201
+    expect withdraw(cam, "F1").status() == 200
+
+    first = eve.get("/reports?failed=drop&limit=1")
+    rest = eve.get("/reports?failed=drop&after={first.text_at("next")}")
+    expect first.text_at("items.0.name") == "F1" and first.json_at("items.0.failed") == `["drop"]`
+    expect rest.text_at("items.0.name") == "F2" and rest.int_at("items.size") == 1
+    expect eve.get("/reports?failed=drop&variant=B").int_at("items.size") == 2
+    expect eve.get("/reports?failed=drop&variant=A").json_at("items") == "[]"
+
+    mistyped = eve.get("/reports?failed=Drop")
+    expect mistyped.status() == 400 and mistyped.text_at("field") == "failed"
+  })
+}

@@ -89,13 +89,24 @@ pub fn with_base_model(scene: fn(TestClient, TestClient)) {
   })
 }
 
-pub fn try_to_file(staff: TestClient, name: Str, variant: Str, passed: List<Text>) -> Reply {
-  body = json.object().put("name", name).put("variant", variant).put("requirements", passed)
+pub fn try_to_file(
+  staff: TestClient,
+  name: Str,
+  variant: Str,
+  passed: List<Text>,
+  failed: List<Text> = [],
+) -> Reply {
+  var body = json.object().put("name", name).put("variant", variant).put("requirements", passed)
+  if not failed.is_empty() { body = body.put("failed", failed) }
   staff.post("/reports", body.finish())
 }
 
 pub fn file(staff: TestClient, name: Str, variant: Str, passed: List<Text> = ["emissions"]) {
   expect try_to_file(staff, name, variant, passed).status() == 201
+}
+
+pub fn file_failure(staff: TestClient, name: Str, variant: Str, failed: Str = "emissions") {
+  expect try_to_file(staff, name, variant, [], [failed]).status() == 201
 }
 
 pub fn try_to_approve(staff: TestClient, variant: Str, requirement: Str = "emissions") -> Reply {
