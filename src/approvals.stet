@@ -103,8 +103,8 @@ fn approve(staff: Compliance, edit tx: Tx, new: NewApproval) -> Created<WithHist
   place = variants.named_in(edit tx, "variant", new.variant)
   requirement = requirements.named_in(edit tx, "requirement", new.requirement)
   models = load.family_of(edit tx, place.family)
-  reports = load.reports_of(edit tx, place.family, requirement.name)
-  report = evidence.find(Reach(models, requirement.rule.value), reports, place.position)
+  results = load.results_of(edit tx, place.family, requirement.name)
+  report = evidence.find(Reach(models, requirement.rule.value), results, place.position)
     else fail error.conflict("No report covers that variant.", code: "not_covered")
 
   id = tx.execute_one<Int>("""

@@ -8,7 +8,7 @@ import ./access { Reader }
 import ./carry { Reach }
 import ./corrections
 import ./drift { Amount, Number, Tolerance }
-import ./evidence { Drift, Obstacle, Report }
+import ./evidence { Drift, Explanation, Obstacle, Report }
 import ./family { Family }
 import ./load
 import ./names { Name }
@@ -30,9 +30,10 @@ data Citation { name: Text, tested: Text }
 data Gap { requirement: Text, cause: Cause, withdrawn_report: Citation? }
 
 // With `no_report`, neither the variant nor any ancestor has a report that stands.
-type Cause = no_report | invalidated(Invalidated) | drifted(Drifted)
+type Cause = no_report | failed(Failed) | invalidated(Invalidated) | drifted(Drifted)
 Cause is Json { tag = :member("kind") }
 
+data Failed { report: Citation }
 data Invalidated { report: Citation, change: RecordedChange }
 
 // There's no `drift` if the tested model has no value to measure it from.
@@ -51,8 +52,8 @@ fn show_coverage(_: Reader, edit tx: Tx, name: Name, selection: Selection) -> Co
   var coverage = Coverage {}
   for requirement in requirements.all_in(edit tx, selection) {
     reach = Reach(models, requirement.rule.value)
-    reports = load.reports_of(edit tx, place.family, requirement.name)
-    if evidence.find(reach, reports, place.position) is some(report) {
+    results = load.results_of(edit tx, place.family, requirement.name)
+    if evidence.find(reach, results, place.position) is some(report) {
       coverage.covered.push(Covered {
         requirement: requirement.name,
         report: cite(models, report),
@@ -68,10 +69,10 @@ fn show_coverage(_: Reader, edit tx: Tx, name: Name, selection: Selection) -> Co
       continue
     }
 
-    withdrawn = evidence.find_withdrawn(reach, reports, place.position)
+    withdrawn = evidence.find_withdrawn(reach, results, place.position)
     coverage.gaps.push(Gap {
       requirement: requirement.name,
-      cause: cause_of(edit tx, models, evidence.explain_gap(reach, reports, place.position)),
+      cause: cause_of(edit tx, models, evidence.explain_gap(reach, results, place.position)),
       withdrawn_report: withdrawn.map(report => cite(models, report)),
     })
   }
@@ -83,8 +84,15 @@ fn cite(models: Family, report: Report) -> Citation {
   Citation { name: report.name, tested: models.variants[report.tested].name }
 }
 
-fn cause_of(edit tx: Tx, models: Family, found: Obstacle?) -> Cause {
-  obstacle = found else return :no_report
+fn cause_of(edit tx: Tx, models: Family, explanation: Explanation) -> Cause {
+  match explanation {
+    :no_report => :no_report
+    :failed(failure) => :failed(Failed { report: cite(models, failure) })
+    :cut_off(obstacle) => blame(edit tx, models, obstacle)
+  }
+}
+
+fn blame(edit tx: Tx, models: Family, obstacle: Obstacle) -> Cause {
   report = cite(models, obstacle.report)
   change =
     variants.change_with_id(edit tx, models.variants[obstacle.changed].changes[obstacle.feature].id)

@@ -1,36 +1,49 @@
 // Which report covers a model for one requirement, or else why none does.
 import sql
+import ./blocking { barrier_for, is_blocked }
 import ./carry { Reach, carries, invalidates, is_unbroken }
 import ./drift { Amount, Tolerance, is_tolerable }
 import ./family { Family, Model }
 
-pub data Report is sql.Row { name: Text, tested: Model, is_withdrawn: Bool }
+// A newer report has a higher `filing_order`.
+pub data Report is sql.Row { name: Text, tested: Model, filing_order: Int, is_withdrawn: Bool }
 
-pub spec fn is_usable(reach: Reach, report: Report, model: Int) -> Bool {
-  not report.is_withdrawn and carries(reach.family, reach.rule, report.tested, model)
+// A family's reports for one requirement.
+pub data Results { passes: List<Report> = [], failures: List<Report> = [] }
+
+pub spec fn is_usable(reach: Reach, failures: [Report], pass: Report, model: Int) -> Bool {
+  not pass.is_withdrawn
+    and carries(reach.family, reach.rule, pass.tested, model)
+    and not is_blocked(reach.family, failures, pass, model)
 }
 
-pub spec fn is_covered(reach: Reach, reports: [Report], model: Int) -> Bool {
-  any report in reports { is_usable(reach, report, model) }
+pub spec fn is_covered(reach: Reach, results: Results, model: Int) -> Bool {
+  any pass in results.passes { is_usable(reach, results.failures, pass, model) }
 }
 
-// Returns the usable report on the nearest model. If that has several, it's the first one.
-pub fn find(reach: Reach, reports: [Report], model: Model) -> Report? {
+// Returns the usable pass on the nearest model. If that has several, it's the newest.
+pub fn find(reach: Reach, results: Results, model: Model) -> Report? {
   require model < reach.family.variants.size
   claim never panics
   claim terminates
-  claim (result is not none) == is_covered(reach, reports, model)
-  claim if result is some(found) { reports.has(found) and is_usable(reach, found, model) }
+  claim (result is not none) == is_covered(reach, results, model)
   claim if result is some(found) {
-    every report in reports {
-      if is_usable(reach, report, model) { report.tested <= found.tested }
+    results.passes.has(found) and is_usable(reach, results.failures, found, model)
+  }
+
+  claim if result is some(found) {
+    every pass in results.passes {
+      if is_usable(reach, results.failures, pass, model) { pass.tested <= found.tested }
     }
   }
 
-  nearest_standing(reports, reach.sources_of(model))
+  // If this one is blocked, so is every pass that's older or further away.
+  nearest = try nearest_standing(results.passes, reach.sources_of(model))
+  if barrier_for(reach.family, results.failures, model).stops(nearest) { none } else { nearest }
 }
 
-fn nearest_standing(reports: [Report], ancestors: [Model]) -> Report? {
+// Returns the newest standing report on the nearest of these models that has one.
+pub fn nearest_standing(reports: [Report], ancestors: [Model]) -> Report? {
   claim (result is none)
     == every report in reports { report.is_withdrawn or not ancestors.has(report.tested) }
   claim if result is some(found) {
@@ -39,53 +52,67 @@ fn nearest_standing(reports: [Report], ancestors: [Model]) -> Report? {
 
   claim if result is some(found) {
     every report in reports {
-      if not report.is_withdrawn and ancestors.has(report.tested) { report.tested <= found.tested }
+      if not report.is_withdrawn and ancestors.has(report.tested) {
+        (report.tested, report.filing_order) <= (found.tested, found.filing_order)
+      }
     }
   }
 
   among = Set.of(ancestors)
   standing = reports.filter(report => not report.is_withdrawn and among.has(report.tested))
-  standing.min_by(report => -report.tested)
+  standing.max_by(report => (report.tested, report.filing_order))
 }
 
-spec fn would_have_covered(reach: Reach, report: Report, model: Int) -> Bool {
-  report.is_withdrawn and is_usable(reach, Report { ..report, is_withdrawn: false }, model)
+spec fn would_have_covered(reach: Reach, failures: [Report], pass: Report, model: Int) -> Bool {
+  pass.is_withdrawn and is_usable(reach, failures, Report { ..pass, is_withdrawn: false }, model)
 }
 
-// Returns the first report that would cover the model if it hadn't been withdrawn.
-pub fn find_withdrawn(reach: Reach, reports: [Report], model: Model) -> Report? {
+// Returns the first pass that would cover the model if it hadn't been withdrawn.
+pub fn find_withdrawn(reach: Reach, results: Results, model: Model) -> Report? {
   require model < reach.family.variants.size
   claim never panics
   claim terminates
-  claim (result is not none) == any report in reports { would_have_covered(reach, report, model) }
+  claim (result is not none)
+    == any pass in results.passes { would_have_covered(reach, results.failures, pass, model) }
   claim if result is some(found) {
-    reports.has(found) and would_have_covered(reach, found, model)
+    results.passes.has(found) and would_have_covered(reach, results.failures, found, model)
   }
 
   sources = Set.of(reach.sources_of(model))
-  reports.first_where(report => report.is_withdrawn and sources.has(report.tested))
+  barrier = barrier_for(reach.family, results.failures, model)
+  results.passes.first_where(pass => {
+    pass.is_withdrawn and sources.has(pass.tested) and not barrier.stops(pass)
+  })
 }
 
 // ## Approvals
 
 pub type Verdict = stands | moves(Report) | reopens
 
-// Decides what becomes of a model's approval, which rests on `cited`. That needn't be in `reports`.
-pub fn review(reach: Reach, reports: [Report], model: Model, cited: Report) -> Verdict {
+// Decides what becomes of a model's approval, which rests on `cited`. That needn't be in `results`.
+pub fn review(reach: Reach, results: Results, model: Model, cited: Report) -> Verdict {
   require model < reach.family.variants.size
   claim never panics
   claim terminates
 
-  claim (result is :stands) == is_usable(reach, cited, model)
+  claim (result is :stands) == is_usable(reach, results.failures, cited, model)
   claim (result is :reopens)
-    == (not is_usable(reach, cited, model) and not is_covered(reach, reports, model))
-  claim if result is :moves(report) { reports.has(report) and is_usable(reach, report, model) }
+    == (not is_usable(reach, results.failures, cited, model)
+      and not is_covered(reach, results, model))
+  claim if result is :moves(pass) {
+    results.passes.has(pass) and is_usable(reach, results.failures, pass, model)
+  }
 
-  if not cited.is_withdrawn and reach.extends(cited.tested, model) { return :stands }
-  if find(reach, reports, model) is some(report) { :moves(report) } else { :reopens }
+  stands = not cited.is_withdrawn
+    and reach.extends(cited.tested, model)
+    and not barrier_for(reach.family, results.failures, model).stops(cited)
+  if stands { return :stands }
+  if find(reach, results, model) is some(pass) { :moves(pass) } else { :reopens }
 }
 
 // ## Gaps
+
+pub type Explanation = no_report | failed(Report) | cut_off(Obstacle)
 
 // `report` would have carried further, but for the change to `feature` in the model `changed`.
 pub data Obstacle { report: Report, changed: Model, feature: Text, effect: Effect }
@@ -116,37 +143,64 @@ spec fn is_at_fault(reach: Reach, obstacle: Obstacle, model: Int) -> Bool {
     and not is_tolerable(drift.tolerance, drift.tested, drift.value)
 }
 
-// Explains a gap by what stops the nearest standing report in the model's ancestry. Returns none if
-// there's no such report, and so no change to blame.
-pub fn explain_gap(reach: Reach, reports: [Report], model: Model) -> Obstacle? {
+spec fn is_inherited(family: Family, report: Report, model: Int) -> Bool {
+  not report.is_withdrawn and family.descends(model, report.tested)
+}
+
+// Of the passes and failures that stand in the model's ancestry, this is the nearest model's
+// newest.
+spec fn is_latest(family: Family, results: Results, latest: Report, model: Int) -> Bool {
+  is_inherited(family, latest, model) and every report in results.passes + results.failures {
+    if is_inherited(family, report, model) {
+      (report.tested, report.filing_order) <= (latest.tested, latest.filing_order)
+    }
+  }
+}
+
+// Explains a gap by the latest result in the model's ancestry: a failure, or what stops a pass.
+pub fn explain_gap(reach: Reach, results: Results, model: Model) -> Explanation {
   require model < reach.family.variants.size
   claim never panics
   claim terminates
-  claim if result is some(obstacle) {
-    reports.has(obstacle.report)
-      and not obstacle.report.is_withdrawn
+  claim if result is :failed(failure) {
+    results.failures.has(failure) and is_latest(reach.family, results, failure, model)
+  }
+
+  claim if result is :cut_off(obstacle) {
+    results.passes.has(obstacle.report)
+      and is_latest(reach.family, results, obstacle.report, model)
       and is_intervening(reach.family, obstacle, model)
       and is_at_fault(reach, obstacle, model)
   }
 
   // It never blames a change that a nearer report has already tested.
-  claim if result is some(obstacle) {
-    every report in reports {
-      if not report.is_withdrawn and reach.family.descends(model, report.tested) {
-        report.tested <= obstacle.report.tested
-          and not reach.family.descends(report.tested, obstacle.changed)
+  claim if result is :cut_off(obstacle) {
+    every pass in results.passes {
+      if is_inherited(reach.family, pass, model) {
+        not reach.family.descends(pass.tested, obstacle.changed)
       }
     }
   }
 
-  claim if result is none and not is_covered(reach, reports, model) {
-    every report in reports {
-      report.is_withdrawn or not reach.family.descends(model, report.tested)
+  // Nor does it blame a change where a failure would block the pass anyway.
+  claim if result is :cut_off(obstacle) {
+    not is_blocked(reach.family, results.failures, obstacle.report, model)
+  }
+
+  claim if result is :no_report and not is_covered(reach, results, model) {
+    every report in results.passes + results.failures {
+      not is_inherited(reach.family, report, model)
     }
   }
 
-  report = try nearest_standing(reports, reach.family.ancestry_of(model))
-  latest_invalidation(reach, report, model) else first_broken_tolerance(reach, report, model)
+  barrier = barrier_for(reach.family, results.failures, model)
+  nearest = nearest_standing(results.passes, reach.family.ancestry_of(model))
+  if nearest is some(pass) and not barrier.stops(pass) {
+    found = latest_invalidation(reach, pass, model) else first_broken_tolerance(reach, pass, model)
+    return if found is some(obstacle) { :cut_off(obstacle) } else { :no_report }
+  }
+
+  if barrier.failure is some(failure) { :failed(failure) } else { :no_report }
 }
 
 fn latest_invalidation(reach: Reach, report: Report, model: Model) -> Obstacle? {

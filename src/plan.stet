@@ -1,13 +1,21 @@
 // Chooses models to test, so that each report closes as many gaps as it can.
+import ./blocking { barrier_for, lies_between }
 import ./carry { Reach, carries }
-import ./evidence { Report, is_covered }
+import ./evidence { Report, Results, is_covered }
 import ./family { Model }
 
 // Passing the test on `model` would close the gaps of the models in `closes`.
 pub data Suggestion { model: Model, closes: List<Model> }
 
-// A report on any of its `sources` would close it.
+// A new pass on any of its `sources` would close it.
 data Gap { model: Model, sources: List<Model> }
+
+// A new pass is newer than its own model's failures, so only one further down can block it.
+spec fn would_close(reach: Reach, failures: [Report], tested: Int, model: Int) -> Bool {
+  carries(reach.family, reach.rule, tested, model) and every failure in failures {
+    failure.is_withdrawn or not lies_between(reach.family, failure, tested, model)
+  }
+}
 
 spec fn lists_none_under_two(suggestions: [Suggestion]) -> Bool {
   every at, suggestion in suggestions {
@@ -18,19 +26,19 @@ spec fn lists_none_under_two(suggestions: [Suggestion]) -> Bool {
 }
 
 // Returns tests that cover the `wanted` models for one requirement.
-pub fn suggest(reach: Reach, reports: [Report], wanted: [Model]) -> List<Suggestion> {
+pub fn suggest(reach: Reach, results: Results, wanted: [Model]) -> List<Suggestion> {
   require every model in wanted { model < reach.family.variants.size }
   claim terminates
 
   claim every model in wanted {
-    is_covered(reach, reports, model) or any suggestion in result { suggestion.closes.has(model) }
+    is_covered(reach, results, model) or any suggestion in result { suggestion.closes.has(model) }
   }
 
   claim every suggestion in result {
     every model in suggestion.closes {
       wanted.has(model)
-        and not is_covered(reach, reports, model)
-        and carries(reach.family, reach.rule, suggestion.model, model)
+        and not is_covered(reach, results, model)
+        and would_close(reach, results.failures, suggestion.model, model)
     }
   }
 
@@ -40,32 +48,35 @@ pub fn suggest(reach: Reach, reports: [Report], wanted: [Model]) -> List<Suggest
   claim every at, suggestion in result {
     any model in suggestion.closes {
       every other_at, other in result {
-        other_at == at or not carries(reach.family, reach.rule, other.model, model)
+        other_at == at or not would_close(reach, results.failures, other.model, model)
       }
     }
   }
 
-  gaps = gaps_among(reach, reports, wanted)
+  gaps = gaps_among(reach, results, wanted)
   share_out(gaps, without_spares(gaps, choose_greedily(gaps, reach.family.variants.size)))
 }
 
-spec fn has_passed_all(reports: [Report], suggestions: [Suggestion]) -> Bool {
+spec fn has_passed_all(results: Results, suggestions: [Suggestion]) -> Bool {
   every suggestion in suggestions {
-    any report in reports {
-      report.tested == suggestion.model and not report.is_withdrawn
+    any pass in results.passes {
+      pass.tested == suggestion.model
+        and not pass.is_withdrawn
+        and every failure in results.failures { failure.filing_order < pass.filing_order }
     }
   }
 }
 
-// Once each suggested model has a report, none of the wanted models has a gap.
+// Once each suggested model has a new pass, none of the wanted models has a gap.
 pub proof fn following_a_plan_leaves_no_gap(
   reach: Reach,
-  before: [Report],
-  after: [Report],
+  before: Results,
+  after: Results,
   wanted: [Model],
 ) {
   require every model in wanted { model < reach.family.variants.size }
-  require every report in before { after.has(report) }
+  require every pass in before.passes { after.passes.has(pass) }
+  require after.failures == before.failures
 
   claim if suggest(reach, before, wanted) returns suggestions {
     if has_passed_all(after, suggestions) {
@@ -74,33 +85,59 @@ pub proof fn following_a_plan_leaves_no_gap(
   }
 }
 
-fn gaps_among(reach: Reach, reports: [Report], wanted: [Model]) -> List<Gap> {
+fn gaps_among(reach: Reach, results: Results, wanted: [Model]) -> List<Gap> {
   require every model in wanted { model < reach.family.variants.size }
 
   claim every model in wanted {
-    is_covered(reach, reports, model) or any gap in result { gap.model == model }
+    is_covered(reach, results, model) or any gap in result { gap.model == model }
   }
 
   claim every gap in result {
-    wanted.has(gap.model) and not is_covered(reach, reports, gap.model)
+    wanted.has(gap.model) and not is_covered(reach, results, gap.model)
   }
 
   claim every gap in result {
     every source: Model {
-      gap.sources.has(source) == carries(reach.family, reach.rule, source, gap.model)
+      gap.sources.has(source) == would_close(reach, results.failures, source, gap.model)
     }
   }
 
-  tested = Set.of(reports.filter(report => not report.is_withdrawn).map(report => report.tested))
+  tested = models_that_pass(results)
   var gaps = List<Gap>()
   for model in wanted {
-    sources = reach.sources_of(model)
+    sources = models_to_close(reach, results.failures, model)
     has_evidence = sources.any(source => tested.has(source))
-    prove has_evidence == is_covered(reach, reports, model)
+    prove has_evidence == is_covered(reach, results, model)
     if not has_evidence { gaps.push(Gap { model, sources }) }
   }
 
   gaps
+}
+
+// Returns the models with a standing pass that no failure of their own blocks.
+fn models_that_pass(results: Results) -> Set<Model> {
+  current = results.passes.filter(pass => {
+    not pass.is_withdrawn and results.failures.all(failure => {
+      failure.is_withdrawn
+        or failure.tested != pass.tested
+        or failure.filing_order <= pass.filing_order
+    })
+  })
+
+  Set.of(current.map(pass => pass.tested))
+}
+
+fn models_to_close(reach: Reach, failures: [Report], model: Model) -> List<Model> {
+  require model < reach.family.variants.size
+  claim every tested: Model {
+    result.has(tested) == would_close(reach, failures, tested, model)
+  }
+
+  // No failure can leave a model with no way to be covered.
+  claim result.has(model)
+
+  barrier = barrier_for(reach.family, failures, model)
+  reach.sources_of(model).filter(tested => not barrier.stops_new_pass_on(tested))
 }
 
 spec fn closes_all(gaps: [Gap], chosen: [Model]) -> Bool {

@@ -72,7 +72,8 @@ fn replacements(
   var replaced = Map<Text?, List<Int>>()
   standing = tx.all<Standing>("""
     select id, variant.position as model,
-      report.name, source.position as tested, withdrawal.report is not null as is_withdrawn
+      report.name, source.position as tested, filing_order,
+      withdrawal.report is not null as is_withdrawn
     from {access.approvals()}
       join {access.variants()} on variant.name = approval.variant
       join {access.reports()} on report.name = approval.report
@@ -83,9 +84,9 @@ fn replacements(
   if standing.is_empty() { return replaced }
 
   reach = Reach(models, requirement.rule.value)
-  reports = load.reports_of(edit tx, base, requirement.name)
+  results = load.results_of(edit tx, base, requirement.name)
   for approval in standing {
-    match evidence.review(reach, reports, approval.model, approval.cited) {
+    match evidence.review(reach, results, approval.model, approval.cited) {
       :stands => {}
       :moves(report) => replaced.get_or_insert(report.name, []).push(approval.id)
       :reopens => replaced.get_or_insert(none, []).push(approval.id)

@@ -1,6 +1,7 @@
-// Short ways to write families and rules in tests. Models are known by their positions.
+// Short ways to write families, rules and reports in tests. Models are known by their positions.
 import ./carry { Rule }
 import ./drift { Amount, Tolerance }
+import ./evidence { Report }
 import ./family { Change, Family, Model, Variant }
 
 pub type Edit = mass(Amount) | radio | color
@@ -31,4 +32,8 @@ pub fn chain(edits: [Edit]) -> Family {
 pub const emissions: Rule = Rule {
   invalidated_by: ["radio"],
   tolerances: [Tolerance { feature: "mass", limit: 5, kind: :absolute }],
+}
+
+pub fn report_on(tested: Model, filing_order: Int = 0, is_withdrawn: Bool = false) -> Report {
+  Report { name: "R{tested}", tested, filing_order, is_withdrawn }
 }

@@ -33,8 +33,8 @@ fn show_test_plan(
   wanted = models.descendants_of(place.position)
   page = requirements.page_in(edit tx, selection, paging.page())
   items = page.items.map(requirement => {
-    reports = load.reports_of(edit tx, place.family, requirement.name)
-    suggestions = plan.suggest(Reach(models, requirement.rule.value), reports, wanted)
+    results = load.results_of(edit tx, place.family, requirement.name)
+    suggestions = plan.suggest(Reach(models, requirement.rule.value), results, wanted)
     tests = suggestions.map(suggestion => with_names(models, suggestion))
     TestPlan { requirement: requirement.name, tests }
   })

@@ -1,0 +1,53 @@
+// Which passes a failure keeps from counting, for one requirement.
+import ./evidence { Report }
+import ./family { Family, Model }
+
+// ## The definition
+
+// The failure is on `model` or an ancestor, and that descends from `tested` and isn't `tested`.
+pub spec fn lies_between(family: Family, failure: Report, tested: Int, model: Int) -> Bool {
+  family.descends(model, failure.tested)
+    and family.descends(failure.tested, tested)
+    and failure.tested != tested
+}
+
+// A standing failure blocks its own model's older passes and all of its ancestors' passes, for that
+// model and its descendants. No rule or change comes into it.
+pub spec fn blocks(family: Family, failure: Report, pass: Report, model: Int) -> Bool {
+  if failure.is_withdrawn { return false }
+  if failure.tested != pass.tested { return lies_between(family, failure, pass.tested, model) }
+  family.descends(model, failure.tested) and pass.filing_order < failure.filing_order
+}
+
+pub spec fn is_blocked(family: Family, failures: [Report], pass: Report, model: Int) -> Bool {
+  any failure in failures { blocks(family, failure, pass, model) }
+}
+
+// ## Working it out
+
+// The newest standing failure on the nearest model in an ancestry that has one. It blocks all that
+// the others there do.
+pub data Barrier { failure: Report? }
+
+pub fn barrier_for(family: Family, failures: [Report], model: Model) -> Barrier {
+  require model < family.variants.size
+  claim every pass: Report {
+    if family.descends(model, pass.tested) {
+      result.stops(pass) == is_blocked(family, failures, pass, model)
+    }
+  }
+
+  if failures.is_empty() { return Barrier { failure: none } }
+  Barrier { failure: evidence.nearest_standing(failures, family.ancestry_of(model)) }
+}
+
+// This and the next are only for a model in the same ancestry, where ancestors have lower
+// positions.
+pub fn Barrier.stops(self, pass: Report) -> Bool {
+  @failure is some(failure)
+    and (pass.tested, pass.filing_order) < (failure.tested, failure.filing_order)
+}
+
+pub fn Barrier.stops_new_pass_on(self, tested: Model) -> Bool {
+  @failure is some(failure) and tested < failure.tested
+}
