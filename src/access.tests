@@ -29,7 +29,8 @@ fn set_up_team(name: Str) -> Customer {
   for listed in both { scene.define(cam, listed, rule) }
   design(eve, base, none, weighing)
   design(eve, child, base)
-  expect scene.try_to_file(cam, "{name}-F1", base, [], both).status() == 201
+  design(eve, "{name}-C", base)
+  expect scene.try_to_file(cam, "{name}-F1", "{name}-C", [], both).status() == 201
   for report in ["R1", "R2", "R3"] { scene.file(cam, "{name}-{report}", base, both) }
   _ = scene.sign_off(cam, child, requirement)
   expect scene.withdraw(cam, "{name}-R3").status() == 200

@@ -387,6 +387,23 @@ test "whatever fails, a withdrawal and its reopening are saved together" {
   })
 }
 
+test "whatever goes wrong, a failed test and its reopening are saved together" {
+  set_time_limit(5m)
+  with_base_model((_, cam) => {
+    scene.file(cam, "R1", "A")
+    id = scene.sign_off(cam, "A")
+    reply = simulate(() => scene.try_to_file(cam, "F1", "A", [], ["emissions"]))
+
+    is_filed = cam.get("/reports/F1").status() == 200
+    if reply.end is :status(201) { expect is_filed }
+    expect is_filed == (cam.get("/approvals/{id}").text_at("status") == "reopened")
+
+    expect scene.try_to_file(cam, "F1", "A", [], ["emissions"]).status()
+      == if is_filed { 409 } else { 201 }
+    expect cam.get("/approvals/{id}").int_at("history.size") == 2
+  })
+}
+
 test "a stranger can read nothing" {
   with_base_model((eve, cam) => {
     scene.file(cam, "R1", "A")

@@ -188,6 +188,60 @@ test "a withdrawal doesn't move an approval to a report that a correction is cut
   })
 }
 
+fn try_to_fail(cam: TestClient, name: Str, variant: Str) -> Reply {
+  scene.try_to_file(cam, name, variant, [], ["emissions"])
+}
+
+test "an approval that races a failure doesn't stand, even on a model that's just been added" {
+  with_base_model((eve, cam) => {
+    design(eve, "B", "A")
+    file(cam, "R1", "A")
+    (failure, approval) = simulate(
+      only: [],
+      () => tasks.all(
+        () => try_to_fail(cam, "F1", "B"),
+        () => {
+          design(eve, "C", "B")
+          try_to_approve(cam, "C")
+        },
+      ),
+    )
+
+    if approval.status() == 201 {
+      expect failure.json_at("approvals.reopened") == "[{approval.int_at("id")}]"
+    } else {
+      expect approval.text_at("code") == "not_covered"
+      expect failure.json_at("approvals.reopened") == "[]"
+    }
+
+    expect cam.get("/approvals?status=approved").int_at("items.size") == 0
+  })
+}
+
+test "a withdrawal or a correction doesn't move an approval to a pass that a failure is blocking" {
+  is_withdrawal = each(true, false)
+  with_base_model((eve, cam) => {
+    for (name, parent) in [("B", "A"), ("C", "B")] { design(eve, name, parent) }
+    design(eve, "D", "C", mass("100"))
+    for tested in ["A", "C"] { file(cam, "R{tested}", tested) }
+    id = sign_off(cam, "D")
+    (failure, other) = simulate(
+      only: [],
+      () => tasks.all(
+        () => try_to_fail(cam, "F1", "B"),
+        () => if is_withdrawal {
+          withdraw(cam, "RC")
+        } else {
+          try_to_correct(eve, "C", mass("110"))
+        },
+      ),
+    )
+
+    expect failure.status() == 201 and other.status() == if is_withdrawal { 200 } else { 201 }
+    expect cam.get("/approvals/{id}").text_at("status") == "reopened"
+  })
+}
+
 // A slow database stands in for a large family: the withdrawal takes many seconds.
 test "a long withdrawal gets through while someone keeps approving on its report" {
   with_base_model((_, cam) => {
@@ -212,7 +266,7 @@ test "a long withdrawal gets through while someone keeps approving on its report
   })
 }
 
-type Recheck = withdrawal | correction | revision
+type Recheck = withdrawal | correction | revision | failure
 type OtherWrite = feature | requirement | variant | report | approval | token
 
 // Gives a recheck much to do: A has two reports for 100 more requirements, and is approved for them
@@ -242,6 +296,7 @@ fn Recheck.send(self, eve: TestClient, cam: TestClient, round: Int) -> Reply {
     :withdrawal => withdraw(cam, "R{round}")
     :correction => try_to_correct(eve, "A", mass("{round}"))
     :revision => try_to_revise(cam, round, emissions_rule)
+    :failure => scene.try_to_file(cam, "X{round}", "A", [], List.filled_by(100, at => "T{at}"))
   }
 }
 

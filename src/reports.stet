@@ -1,5 +1,6 @@
 // Compliance staff file and withdraw test reports. Each says what a variant passed or failed.
 import error
+import format
 import json { Json }
 import sql { Row }
 import server/db { Page, Tx }
@@ -87,7 +88,9 @@ data NewReport is Json {
   note: Note?,
 }
 
-fn file_report(staff: Compliance, edit tx: Tx, new: NewReport) -> Created<FiledReport> {
+data Filed is Json { report: format.Flat<FiledReport>, approvals: Affected }
+
+fn file_report(staff: Compliance, edit tx: Tx, new: NewReport) -> Created<Filed> {
   if not 1 <= new.requirements.size + new.failed.size <= max_results {
     fail names.bad_field(
       "requirements",
@@ -105,7 +108,17 @@ fn file_report(staff: Compliance, edit tx: Tx, new: NewReport) -> Created<FiledR
   if added == 0 { fail names.taken() }
 
   record_results(staff, edit tx, new)
-  Created(find(edit tx, new.name))
+  approvals = recheck_failed(staff, edit tx, new, place.family)
+  Created(Filed { report: format.Flat(find(edit tx, new.name)), approvals })
+}
+
+// A pass takes no evidence away, so it needs no recheck.
+fn recheck_failed(staff: Compliance, edit tx: Tx, new: NewReport, base: Text) -> Affected {
+  if new.failed.is_empty() { return Affected {} }
+
+  failed = requirements.all_named(edit tx, new.failed)
+  trigger = Trigger { by: staff.name, reason: "Report {new.name} recorded a failure." }
+  recheck.approvals(edit tx, [base], failed, trigger)
 }
 
 fn record_results(staff: Compliance, edit tx: Tx, new: NewReport) {
@@ -145,6 +158,7 @@ fn withdraw_report(staff: Compliance, edit tx: Tx, name: Name, withdrawal: Withd
     fail error.conflict("It's already withdrawn.", code: "already_withdrawn")
   }
 
+  // Withdrawing a failure takes no evidence away, so only what the report passed is rechecked.
   place = variants.find(edit tx, report.variant) else panic("a report's variant is a foreign key")
   passed = requirements.all_named(edit tx, report.requirements)
   trigger = Trigger { by: staff.name, reason: "Report {name} was withdrawn." }
