@@ -66,12 +66,11 @@ fn on(name: Str, tested: Str) -> Text {
   json.object().put("name", name).put("tested", tested).finish()
 }
 
-fn covered_by(report: Str) -> Text {
-  json.object()
-    .put("requirement", "drop")
-    .raw("report", report)
-    .raw("corrected_since_filing", "[]")
-    .finish()
+fn covered_by(report: Str, doubted_by: Str? = none) -> Text {
+  var shown = json.object().put("requirement", "drop").raw("report", report)
+  shown = shown.raw("corrected_since_filing", "[]")
+  if doubted_by is some(failure) { shown = shown.raw("doubted_by", failure) }
+  shown.finish()
 }
 
 fn gap(cause: Str, withdrawn: Str?) -> Text {
@@ -107,7 +106,7 @@ test "a failure reopens its model and descendants, and a retest carries as usual
     expect cam.get("/variants/C/coverage?requirement=emc").json_at("covered.0.report")
       == on("F1", "B")
     expect entry(cam, "A") == covered_by(on("P1", "A"))
-    expect entry(cam, "S") == covered_by(on("P1", "A"))
+    expect entry(cam, "S") == covered_by(on("P1", "A"), doubted_by: on("F1", "B"))
     expect cam.get("/reports/P1").json_at("failed") == "[]"
     listed = cam.get("/reports?failed=drop")
     expect listed.int_at("items.size") == 1 and listed.text_at("items.0.name") == "F1"
@@ -121,7 +120,7 @@ test "a failure reopens its model and descendants, and a retest carries as usual
     file_pass(cam, "P3", "B")
     for name in ["B", "D"] { expect entry(cam, name) == covered_by(on("P3", "B")) }
     expect drift_of(cam, "C") == "-8 from P3"
-    expect entry(cam, "S") == covered_by(on("P2", "A"))
+    expect entry(cam, "S") == covered_by(on("P2", "A"), doubted_by: on("F1", "B"))
     expect still_reopened(cam) == "B C D"
   })
 }
@@ -170,6 +169,7 @@ test "neither a correction nor a revision lets a model borrow past a failure" {
     corrected = scene.try_to_correct(eve, "G", mass("97"))
     expect by_variant(cam, corrected.json_at("approvals")) == "moved [], reopened [G]"
     expect drift_of(cam, "G") == "-7 from P2"
+    expect entry(cam, "S") == covered_by(on("P1", "A"), doubted_by: on("F1", "B"))
 
     revised = scene.try_to_revise(cam, 1, drop_rule.replace("5", "3"), "drop")
     expect by_variant(cam, revised.json_at("approvals")) == "moved [], reopened []"
@@ -184,5 +184,17 @@ test "withdrawing a report takes back its passes and its failures together" {
     expect try_to_approve(cam, "C", "emc").text_at("report") == "F1"
     expect take_back(cam, "F1") == "moved [C], reopened []"
     expect try_to_approve(cam, "C", "drop").text_at("report") == "P1"
+  })
+}
+
+test "a doubt names the newest standing failure, even one that's below another, and stops no approval" {
+  with_five_models((eve, cam) => {
+    for (name, variant) in [("F1", "B"), ("F2", "D")] { _ = file_failure(cam, name, variant) }
+    design(eve, "T", "S")
+    expect entry(cam, "T") == covered_by(on("P1", "A"), doubted_by: on("F2", "D"))
+    expect try_to_approve(cam, "T", "drop").text_at("report") == "P1"
+
+    _ = take_back(cam, "F2")
+    expect entry(cam, "T") == covered_by(on("P1", "A"), doubted_by: on("F1", "B"))
   })
 }

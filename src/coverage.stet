@@ -23,7 +23,15 @@ pub fn add_reads(edit router: http.Router<Text>) {
 }
 
 data Coverage is Json { covered: List<Covered> = [], gaps: List<Gap> = [] }
-data Covered { requirement: Text, report: Citation, corrected_since_filing: List<RecordedChange> }
+
+// `doubted_by` failed on another model that could have borrowed the same report.
+data Covered {
+  requirement: Text,
+  report: Citation,
+  corrected_since_filing: List<RecordedChange>,
+  doubted_by: Citation?,
+}
+
 data Citation { name: Text, tested: Text }
 
 // `withdrawn_report` would have covered it.
@@ -54,6 +62,7 @@ fn show_coverage(_: Reader, edit tx: Tx, name: Name, selection: Selection) -> Co
     reach = Reach(models, requirement.rule.value)
     results = load.results_of(edit tx, place.family, requirement.name)
     if evidence.find(reach, results, place.position) is some(report) {
+      doubt = evidence.find_doubt(reach, results.failures, place.position, report)
       coverage.covered.push(Covered {
         requirement: requirement.name,
         report: cite(models, report),
@@ -64,6 +73,7 @@ fn show_coverage(_: Reader, edit tx: Tx, name: Name, selection: Selection) -> Co
           report.name,
           report.tested,
         ),
+        doubted_by: doubt.map(failure => cite(models, failure)),
       })
 
       continue

@@ -85,6 +85,40 @@ pub fn find_withdrawn(reach: Reach, results: Results, model: Model) -> Report? {
   })
 }
 
+// ## Doubts
+
+// The model borrows the pass, and that would also carry to a descendant which has failed.
+spec fn casts_doubt(reach: Reach, failure: Report, pass: Report, model: Int) -> Bool {
+  model != pass.tested
+    and not failure.is_withdrawn
+    and failure.tested != pass.tested
+    and carries(reach.family, reach.rule, pass.tested, failure.tested)
+}
+
+// Returns the newest failure that casts doubt on the pass that covers the model.
+pub fn find_doubt(reach: Reach, failures: [Report], model: Model, cited: Report) -> Report? {
+  require every failure in failures { failure.tested < reach.family.variants.size }
+  claim never panics
+  claim terminates
+  claim (result is not none)
+    == any failure in failures { casts_doubt(reach, failure, cited, model) }
+  claim if result is some(found) {
+    failures.has(found) and casts_doubt(reach, found, cited, model) and every failure in failures {
+      if casts_doubt(reach, failure, cited, model) { failure.filing_order <= found.filing_order }
+    }
+  }
+
+  if cited.tested == model { return none }
+
+  relatives = failures.filter(failure => {
+    not failure.is_withdrawn
+      and failure.tested != cited.tested
+      and reach.extends(cited.tested, failure.tested)
+  })
+
+  relatives.max_by(failure => failure.filing_order)
+}
+
 // ## Approvals
 
 pub type Verdict = stands | moves(Report) | reopens
