@@ -1,4 +1,4 @@
-// Tests of the whole service: against a plain version of the spec, and under failures.
+// Tests of the whole service: against a plain version of the spec, and under crashes.
 import json { Json }
 import keys { KeyChecks }
 import server/scenarios { TestClient, anonymous }
@@ -11,12 +11,18 @@ with Keys, KeyChecks = server_keys()
 // ## Generated histories
 
 type Edits = List<Edit> where 1 <= it.size <= 2
-type Passed = one(Requirement) | both
+type Named = one(Requirement) | both
+
+fn Named.list(self) -> List<Requirement> {
+  if self is :one(only) { [only] } else { [:drop, :emissions] }
+}
 
 // Each Size picks one of the devices or reports so far.
 type Action =
   | derive(Size, Edits)
-  | report(Size, Passed)
+  | report(Size, Named)
+  | failure(Size, Named)
+  | mixed(Size, Requirement)  // It fails this one, and passes the other.
   | correct(Size, Edits)
   | withdraw(Size)
   | revise(Requirement, Rule)
@@ -75,15 +81,23 @@ fn Trial.design(edit self, parent: Int?, edits: List<Edit>) {
   @lab.record(@lab.devices.size - 1, edits)
 }
 
+fn Trial.file(edit self, tested: Int, passed: List<Requirement>, failed: List<Requirement>) {
+  name = "R{@lab.reports.size}"
+  @lab.reports.push(Paper { tested, passed, failed, filed_at: @lab.log.size })
+  affected = @recheck("cam")
+  (passes, failures) = (passed.map(one => "{one}"), failed.map(one => "{one}"))
+  reply = scene.try_to_file(@cam, name, "{tested}", passes, failures)
+  expect reply.status() == 201 and reply.json_at("approvals") == json.encode(affected)
+}
+
 fn Trial.act(edit self, action: Action) {
   count = @lab.devices.size
   match action {
     :derive(pick, edits) => @design(count - 1 - pick % count, one_for_each_feature(edits))
-    :report(pick, which) => {
-      passed: List<Requirement> = if which is :one(only) { [only] } else { [:drop, :emissions] }
-      scene.file(@cam, "R{@lab.reports.size}", "{pick % count}", passed.map(name => "{name}"))
-      @lab.reports.push(Paper { tested: pick % count, passed, filed_at: @lab.log.size })
-    }
+    :report(pick, which) => @file(pick % count, which.list(), [])
+    :failure(pick, which) => @file(pick % count, [], which.list())
+    :mixed(pick, failed) =>
+      @file(pick % count, Requirement.all.filter(other => other != failed), [failed])
     :correct(pick, drawn) => {
       edits = one_for_each_feature(drawn)
       @lab.record(pick % count, edits)
@@ -191,9 +205,15 @@ fn Trial.compare_coverage(self, device: Int) {
     if @lab.usable(requirement, device).first() is some(report) {
       list = shown.at("covered").item(covered.size).at("corrected_since_filing")
       compare_corrections(@lab, requirement, report, list)
-      entry =
-        json.object().put("requirement", requirement.name).raw("report", citation(@lab, report))
-      covered.push(entry.raw("corrected_since_filing", list.json()).finish())
+      var entry = json.object()
+        .put("requirement", requirement.name)
+        .raw("report", citation(@lab, report))
+        .raw("corrected_since_filing", list.json())
+      if @lab.doubt(requirement, report, device) is some(failure) {
+        entry = entry.raw("doubted_by", citation(@lab, failure))
+      }
+
+      covered.push(entry.finish())
     } else {
       compare_gap(@lab, requirement, device, shown.at("gaps").item(gaps))
       gaps += 1
@@ -216,6 +236,12 @@ fn compare_gap(lab: Lab, requirement: Requirement, device: Int, gap: json.Node) 
   cause = gap.at("cause")
   report = lab.inherited(requirement, device).first() else {
     expect cause.json() == `{"kind":"no_report"}`
+    return
+  }
+
+  if lab.reports[report].failed.has(requirement) {
+    expect cause.json()
+      == json.object().put("kind", "failed").raw("report", citation(lab, report)).finish()
     return
   }
 
@@ -254,7 +280,7 @@ fn Trial.compare_plan(self, top: Int) {
     for planned in tests {
       closers = planned.closes.map(gap => {
         tests.filter(
-          other => @lab.carries(requirement, device_named(other.model), device_named(gap))
+          other => @lab.would_close(requirement, device_named(other.model), device_named(gap))
         )
       })
 
@@ -369,7 +395,26 @@ test "they agree on corrections that are inherited, overridden, restated, and na
   compare_history(actions.map(action => Turn { action }))
 }
 
-// ## Failures and strangers
+test "they agree on failures above, below and beside passes, and on taking each back" {
+  actions: List<Action> = [
+    :derive(1, [:mass(:usual)]),
+    :derive(4, [:color]),
+    :report(4, :both),
+    :mixed(2, :drop),
+    :failure(4, :both),
+    :report(0, :both),
+    :report(2, :one(:drop)),
+    :failure(0, :one(:emissions)),
+    :withdraw(2),
+    :withdraw(4),
+    :correct(2, [:mass(:heaviest)]),
+    :withdraw(6),
+    :withdraw(3),
+  ]
+  compare_history(actions.map(action => Turn { action }))
+}
+
+// ## Crashes and strangers
 
 test "whatever fails, a withdrawal and its reopening are saved together" {
   set_time_limit(5m)

@@ -60,7 +60,13 @@ pub data Device { parent: Int?, edits: List<Edit> }
 pub data Entry { device: Int, made: Edit }
 
 // `filed_at` is how many entries the lab's log had then.
-pub data Paper { tested: Int, passed: List<Requirement>, filed_at: Int, stands: Bool = true }
+pub data Paper {
+  tested: Int,
+  passed: List<Requirement>,
+  failed: List<Requirement>,
+  filed_at: Int,
+  stands: Bool = true,
+}
 
 pub data Lab {
   revisions: List<List<Rule>>,  // by requirement, oldest first
@@ -131,29 +137,66 @@ pub fn Lab.fault(self, requirement: Requirement, ancestor: Int, device: Int) -> 
   Fault { changed: steps[outside - 1], feature: tolerance.of.feature, tolerance }
 }
 
-pub fn Lab.carries(self, requirement: Requirement, tested: Int, device: Int) -> Bool {
+fn Lab.carries(self, requirement: Requirement, tested: Int, device: Int) -> Bool {
   @line(device).has(tested) and @fault(requirement, tested, device) is none
 }
 
 fn Lab.newest_first(self, requirement: Requirement) -> List<Int> {
-  up_to(@reports.size).reversed().filter(at => @reports[at].passed.has(requirement))
+  up_to(@reports.size)
+    .reversed()
+    .filter(at => @reports[at].passed.has(requirement) or @reports[at].failed.has(requirement))
 }
 
-// Returns the standing reports in the device's ancestry, on the nearest model first.
+// Returns the standing passes and failures in the device's ancestry, on the nearest model first.
 pub fn Lab.inherited(self, requirement: Requirement, device: Int) -> List<Int> {
   @line(device).flat_map(tested => {
     @newest_first(requirement).filter(at => @reports[at].stands and @reports[at].tested == tested)
   })
 }
 
+fn Lab.standing_failures(self, requirement: Requirement) -> List<Int> {
+  @newest_first(requirement)
+    .filter(at => @reports[at].stands and @reports[at].failed.has(requirement))
+}
+
+fn Lab.is_blocked(self, requirement: Requirement, report: Int, device: Int) -> Bool {
+  @standing_failures(requirement).any(failure => {
+    (failed, passed) = (@reports[failure].tested, @reports[report].tested)
+    is_own_older_pass = passed == failed and report < failure
+    @line(device).has(failed) and (is_own_older_pass or @line(failed)[1..].has(passed))
+  })
+}
+
+fn Lab.would_cover(self, requirement: Requirement, report: Int, device: Int) -> Bool {
+  @reports[report].passed.has(requirement)
+    and @carries(requirement, @reports[report].tested, device)
+    and not @is_blocked(requirement, report, device)
+}
+
 pub fn Lab.usable(self, requirement: Requirement, device: Int) -> List<Int> {
-  @inherited(requirement, device).filter(at => @carries(requirement, @reports[at].tested, device))
+  @inherited(requirement, device).filter(at => @would_cover(requirement, at, device))
+}
+
+// Says whether a pass that was filed now would cover the device.
+pub fn Lab.would_close(self, requirement: Requirement, tested: Int, device: Int) -> Bool {
+  var after = copy self
+  after.reports.push(Paper { tested, passed: [requirement], failed: [], filed_at: @log.size })
+  after.would_cover(requirement, @reports.size, device)
 }
 
 // Returns the newest withdrawn report that would have covered the device.
 pub fn Lab.lost(self, requirement: Requirement, device: Int) -> Int? {
   @newest_first(requirement).first_where(at => {
-    not @reports[at].stands and @carries(requirement, @reports[at].tested, device)
+    not @reports[at].stands and @would_cover(requirement, at, device)
+  })
+}
+
+pub fn Lab.doubt(self, requirement: Requirement, report: Int, device: Int) -> Int? {
+  tested = @reports[report].tested
+  if tested == device { return none }
+  @standing_failures(requirement).first_where(at => {
+    @line(@reports[at].tested)[1..].has(tested)
+      and @carries(requirement, tested, @reports[at].tested)
   })
 }
 
