@@ -1,7 +1,9 @@
 // What callers see of failures. It's all about "drop": a report named P passes it, and F fails it.
 import json
 import keys { KeyChecks }
-import server/scenarios { TestClient }
+import sql
+import tasks
+import server/scenarios { TestClient, set_peer }
 import ./recheck { Affected }
 import ./scene { design, mass, server_keys, sign_off, try_to_approve, try_to_file, withdraw }
 
@@ -196,5 +198,65 @@ test "a doubt names the newest standing failure, even one that's below another, 
 
     _ = take_back(cam, "F2")
     expect entry(cam, "T") == covered_by(on("P1", "A"), doubted_by: on("F1", "B"))
+  })
+}
+
+// Postgres finds conflicts by the pages of an index, so in a small table any two filings conflict.
+// These reports come between F1 and P2.
+fn add_unrelated_reports() {
+  statements: List<Sql> = [
+    "insert into variant values ('Y', 'Y', 0, null, 'eve')",
+    "insert into report (name, variant, recorded_by) select 'G' || at, 'Y', 'cam' from generate_series(1, 2000) at",
+    "insert into pass select name, 'emc' from report where variant = 'Y'",
+    "insert into failure select name, 'drop' from report where variant = 'Y'",
+  ]
+  for statement in statements { expect scene.refusal_of(statement) == scene.accepted }
+}
+
+// A slow database stands in for a large family: the failure takes a few seconds.
+test "a pass isn't a retest of a failure that's still being saved" {
+  with_five_models((eve, cam) => {
+    others = List.filled_by(40, at => "T{at}")
+    for name in others { scene.define(cam, name, drop_rule) }
+    add_unrelated_reports()
+
+    // Z's family has no approvals to recheck.
+    design(eve, "Z", none)
+    tested = each("B", "Z")
+
+    set_peer("sql", :slow(50ms))
+    (failure, _) = tasks.all(
+      () => try_to_file(cam.with_timeout(5m), "F1", tested, [], others + ["drop"]),
+      () => {
+        _ = tasks.sleep(1s)
+
+        // Another failure may begin later and be saved sooner.
+        if each(false, true) { scene.file_failure(cam, "E1", each("Y", tested), "emc") }
+        file_pass(cam, "P2", tested)
+        expect cam.get("/reports/F1").status() == 404
+      },
+    )
+
+    set_peer("sql", :ok)
+    expect failure.status() == 201
+    expect entry(cam, tested) == failed_by(on("F1", tested))
+  })
+}
+
+test "however a pass races a failure, it's blocked unless the failure was on file by then" {
+  with_five_models((_, cam) => {
+    (_, was_on_file) = simulate(
+      only: [],
+      () => tasks.all(
+        () => scene.file_failure(cam, "F1", "B", "drop"),
+        () => {
+          file_pass(cam, "P2", "B")
+          cam.get("/reports/F1").status() == 200
+        },
+      ),
+    )
+
+    expect was_on_file or entry(cam, "B") == failed_by(on("F1", "B"))
+    expect still_reopened(cam) == "B C D"
   })
 }

@@ -204,5 +204,18 @@ pub Migrations is db.Schema {
     ).block_rollback(),
     db_rules.on_update("failure_is_final", "failure", "false"),
     db_rules.on_delete("failure_is_kept", "failure", "false"),
+
+    // These let a pass find its model's newest failure, however many reports that has.
+    db.step(
+      "add_report_has_failures",
+      "alter table report add column has_failures boolean not null default false",
+    ),
+    db.step(
+      "index_failed_report_by_variant",
+      """
+        create index concurrently if not exists failed_report_by_variant
+        on report (variant, filing_order) where has_failures
+        """,
+    ),
   ]
 }

@@ -100,9 +100,12 @@ fn file_report(staff: Compliance, edit tx: Tx, new: NewReport) -> Created<Filed>
 
   place = variants.named_in(edit tx, "variant", new.variant)
   last_change = corrections.last_on_file(edit tx, place)
+  has_failures = not new.failed.is_empty()
+  keep_filing_order(edit tx, new.variant, has_failures)
   added = tx.execute_and_count("""
-    insert into {access.reports_for(staff)} (name, variant, note, last_change, recorded_by)
-    values ({new.name}, {new.variant}, {new.note}, {last_change}, {staff.name})
+    insert into {access.reports_for(staff)}
+      (name, variant, note, last_change, has_failures, recorded_by)
+    values ({new.name}, {new.variant}, {new.note}, {last_change}, {has_failures}, {staff.name})
     on conflict do nothing
     """)
   if added == 0 { fail names.taken() }
@@ -110,6 +113,20 @@ fn file_report(staff: Compliance, edit tx: Tx, new: NewReport) -> Created<Filed>
   record_results(staff, edit tx, new)
   approvals = recheck_failed(staff, edit tx, new, place.family)
   Created(Filed { report: format.Flat(find(edit tx, new.name)), approvals })
+}
+
+// A failure gets its `filing_order` before its recheck, so a pass could get a later one and yet be
+// saved first, and then count as a retest. So each reads where the other writes. If they overlap,
+// the slower is run again, with a new number. Two passes don't conflict here.
+fn keep_filing_order(edit tx: Tx, variant: Str, has_failures: Bool) {
+  _ = if has_failures {
+    tx.one<Int>("select count(*) from {access.reports()} where variant = {variant}")
+  } else {
+    tx.one<Int>("""
+      select filing_order from {access.reports()} where variant = {variant} and has_failures
+      order by filing_order desc limit 1
+      """)
+  }
 }
 
 // A pass takes no evidence away, so it needs no recheck.
