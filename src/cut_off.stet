@@ -1,5 +1,6 @@
 // Has the database refuse a correction or a revision that leaves an approval on a report which no
-// longer carries. It shares no code with load, carry or recheck, so that it catches their slips.
+// longer carries, and a failure that leaves one on a pass that it blocks. It shares no code with
+// load, carry, blocking or recheck, so that it catches their slips.
 //
 // These are migrations, so never edit one. They're triggers and not db_rules, which would walk the
 // ancestry again for each approval. They rely on writers being serializable. They raise the same
@@ -119,4 +120,44 @@ pub const check_revisions: Sql = """
   end $$;
   create constraint trigger revision_cuts_off_no_approval after insert on revision
   initially deferred for each row execute function check_revision()
+  """
+
+// An approval's report is on its own model or an ancestor, so positions say which of that and the
+// failed model descends from the other.
+pub const check_failures: Sql = """
+  create function check_failure() returns trigger language plpgsql
+  set jit = off set plan_cache_mode = force_custom_plan as $$
+  declare
+    failed record;
+    model record;
+    is_affected boolean[];
+  begin
+    select family, position, filing_order into failed
+    from report join variant on variant.name = report.variant
+    where report.name = new.report;
+
+    is_affected[failed.position] := true;
+    for model in
+      select position, (select position from variant where name = child.parent) as parent
+      from variant child where family = failed.family and position > failed.position
+      order by position
+    loop
+      is_affected[model.position] := is_affected[model.parent];
+    end loop;
+
+    if exists (
+      select from variant approved
+        join approval on approval.variant = approved.name
+        join report on report.name = approval.report
+        join variant tested on tested.name = report.variant
+      where approved.family = failed.family and is_affected[approved.position]
+        and requirement = new.requirement
+        and (tested.position, filing_order) < (failed.position, failed.filing_order)
+    ) then
+      raise sqlstate '23R01' using constraint = tg_name, message = tg_name;
+    end if;
+    return null;
+  end $$;
+  create constraint trigger failure_blocks_no_approval after insert on failure
+  initially deferred for each row execute function check_failure()
   """

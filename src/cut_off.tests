@@ -1,5 +1,5 @@
-// These write a correction or a revision straight to the database, as a route would that forgot to
-// recheck the approvals.
+// These write a correction, a revision or a failure straight to the database, as a route would that
+// forgot to recheck the approvals.
 import json
 import keys { KeyChecks }
 import server/scenarios
@@ -109,5 +109,18 @@ test "a correction is checked even if it's dated with its variant" {
       select name, 'radio', 'eve', recorded_at from variant where name = 'C'
       """)
       .contains("correction_cuts_off_no_approval")
+  })
+}
+
+test "the database refuses a failure just if it blocks an approval's report" {
+  with_borrowed_approval(() => {
+    for name in ["B", "C", "D"] {
+      expect scene.refuses_bare_failure("F-{name}", name, ["drop", "emissions"])
+      expect not scene.refuses_bare_failure("F-{name}", name, ["drop"])
+    }
+
+    for name in ["A", "E", "sibling"] {
+      expect not scene.refuses_bare_failure("F-{name}", name, ["emissions"])
+    }
   })
 }

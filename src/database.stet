@@ -217,5 +217,8 @@ pub Migrations is db.Schema {
         on report (variant, filing_order) where has_failures
         """,
     ),
+
+    // No approval is left on a pass that a new failure blocks.
+    db.step("failure_blocks_no_approval", cut_off.check_failures),
   ]
 }

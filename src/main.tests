@@ -86,6 +86,10 @@ fn Trial.file(edit self, tested: Int, passed: List<Requirement>, failed: List<Re
   @lab.reports.push(Paper { tested, passed, failed, filed_at: @lab.log.size })
   affected = @recheck("cam")
   (passes, failures) = (passed.map(one => "{one}"), failed.map(one => "{one}"))
+  if not affected.is_empty() {
+    expect scene.refuses_bare_failure(name, "{tested}", failures)
+  }
+
   reply = scene.try_to_file(@cam, name, "{tested}", passes, failures)
   expect reply.status() == 201 and reply.json_at("approvals") == json.encode(affected)
 }

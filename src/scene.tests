@@ -142,7 +142,7 @@ fn is_refused(statement: Sql, rule: Str) -> Bool {
   refusal != accepted
 }
 
-// These two write straight to the database, with no recheck.
+// These three write straight to the database, with no recheck.
 pub fn refuses_bare_correction(variant: Str, changes: Str) -> Bool {
   list = "[{changes}]"
   is_refused(
@@ -163,5 +163,17 @@ pub fn refuses_bare_revision(requirement: Str, rule: Str) -> Bool {
       insert into revision select name, revision, 'A test', {rule}::text::jsonb, 'cam' from next
       """,
     "revision_cuts_off_no_approval",
+  )
+}
+
+pub fn refuses_bare_failure(name: Str, variant: Str, failed: [Text]) -> Bool {
+  is_refused(
+    """
+      with filed as (
+        insert into report (name, variant, has_failures, recorded_by)
+        values ({name}, {variant}, true, 'cam') returning name)
+      insert into failure select name, unnest({failed}::text[]) from filed
+      """,
+    "failure_blocks_no_approval",
   )
 }
