@@ -30,33 +30,32 @@ pub fn family_of(edit tx: Tx, base: Str) -> Family {
   Family { variants }
 }
 
-data ResultRow is Row { report: Report, is_failure: Bool }
-
 // Returns a family's passes and failures for one requirement, newest first. There can be any number
 // on file, but of one model's passes the newest is the last to be blocked, and of its failures the
 // newest blocks the most. So of each kind this has just two: the model's newest that stands, and
 // its newest that was withdrawn.
 pub fn results_of(edit tx: Tx, base: Str, requirement: Str) -> Results {
-  rows = tx.all<ResultRow>("""
+  passes = newest_in(edit tx, access.passes(), base, requirement)
+  failures = newest_in(edit tx, access.failures(), base, requirement)
+  Results { passes, failures }
+}
+
+fn newest_in<T: sql.Named>(
+  edit tx: Tx,
+  results: sql.Rows<T>,
+  base: Str,
+  requirement: Str,
+) -> List<Report> {
+  tx.all<Report>("""
     select * from (
-      select distinct on (tested, is_failure, is_withdrawn)
-        report.name, position as tested, filing_order, is_failure,
-        withdrawal.report is not null as is_withdrawn
-      from (
-          select report, requirement, false as is_failure from {access.passes()}
-          union all select report, requirement, true from {access.failures()}) result
+      select distinct on (tested, is_withdrawn)
+        report.name, position as tested, withdrawal.report is not null as is_withdrawn, filing_order
+      from {results} result
         join {access.reports()} on report.name = result.report
         join {access.variants()} on variant.name = report.variant
         left join {access.withdrawals()} on withdrawal.report = report.name
       where family = {base} and requirement = {requirement}
-      order by tested, is_failure, is_withdrawn, filing_order desc) newest
+      order by tested, is_withdrawn, filing_order desc) newest
     order by filing_order desc
     """)
-
-  var results = Results {}
-  for row in take rows {
-    if row.is_failure { results.failures.push(row.report) } else { results.passes.push(row.report) }
-  }
-
-  results
 }
