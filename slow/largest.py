@@ -7,18 +7,11 @@ import os, sys, time
 from concurrent.futures import ThreadPoolExecutor
 
 sys.path.insert(0, os.path.join(os.path.dirname(__file__), "..", "test"))
-from harness import call, hire, ok, server, sql
+from harness import call, hire, ok, server, sql, timed
 
 
 def names(prefix, count):
     return [f"{prefix}{at:063}" for at in range(count)]
-
-
-def timed(label, token, path, body=None):
-    start = time.monotonic()
-    reply = ok(token, path, body)
-    print(f"{time.monotonic() - start:6.2f} s  {label}", flush=True)
-    return reply
 
 
 NUMBERS, PARTS, TESTS, MODELS = names("n", 100), names("p", 100), names("t", 500), names("m", 1000)
@@ -71,6 +64,11 @@ with server():
     harmless = {"changes": changes(10_001)}
     corrected = timed("a correction that leaves 500,000 approvals standing", eve, f"/variants/{MODELS[2]}/corrections", harmless)
     assert corrected["approvals"] == {"moved": [], "reopened": []}
+
+    failure = timed("a failure under 100,000 approvals", cam, "/reports", {"name": "F", "variant": BASE, "failed": TESTS[::5]})
+    assert len(failure["approvals"]["reopened"]) == 100_000
+    timed("a failure's withdrawal", cam, "/reports/F/withdrawal", {"reason": NOTE})
+    sql("update approval set report = 'R0' where report is null")
 
     ok(cam, "/reports", {"name": "spare", "variant": MODELS[500], "requirements": TESTS[::5]})
     affected = timed("a withdrawal under 100,000 approvals", cam, "/reports/R0/withdrawal", {"reason": NOTE})

@@ -25,6 +25,13 @@ def ok(token, path, body=None):
     return reply
 
 
+def timed(label, token, path, body=None):
+    start = time.monotonic()
+    reply = ok(token, path, body)
+    print(f"{time.monotonic() - start:6.2f} s  {label}", flush=True)
+    return reply
+
+
 def hire(name, role):
     ok(ADMIN_TOKEN, "/accounts", {"name": name, "role": role})
     return ok(ADMIN_TOKEN, f"/accounts/{name}/token", {})["token"]
@@ -37,6 +44,13 @@ def sql(statement):
         input=statement.encode(),
         check=True,
     )
+
+
+def add_failures(rows):
+    """Adds failures that block no approval. The database's check of that takes 10 ms for each."""
+    sql(f"""alter table failure disable trigger failure_blocks_no_approval;
+            insert into failure {rows};
+            alter table failure enable trigger failure_blocks_no_approval""")
 
 
 @contextlib.contextmanager

@@ -1,6 +1,6 @@
 #!/usr/bin/env python3
-"""Two copies of the server share a database. No approval outlasts a withdrawal, a correction or
-a revision that it races."""
+"""Two copies of the server share a database. No approval outlasts a withdrawal, a correction, a
+revision or a failure that it races."""
 from concurrent.futures import ThreadPoolExecutor
 from harness import PORT, call, hire, ok, server
 
@@ -42,7 +42,7 @@ with server(), server(PORT + 1), ThreadPoolExecutor(9) as pool:
     def weighing(grams):
         return {"changes": [{"feature": "mass", "value": grams}]}
 
-    for turn in range(18):
+    for turn in range(27):
         base, test, models = f"B{turn}", f"T{turn}", [f"B{turn}.{at}" for at in range(8)]
         ok(cam, "/requirements", {"name": test, **allowing(5)})
         ok(eve, "/variants", {"name": base, **weighing(100)})
@@ -53,7 +53,8 @@ with server(), server(PORT + 1), ThreadPoolExecutor(9) as pool:
         requests = [(cam, "/approvals", {"variant": m, "requirement": test}) for m in models]
         correction = (eve, f"/variants/{base}/corrections", weighing(90))
         stricter = (cam, f"/requirements/{test}/revisions", {"replaces": 1, **allowing(1)})
-        requests.insert(turn % 9, correction if turn % 2 else stricter)
+        failure = (cam, "/reports", {"name": f"F{turn}", "variant": base, "failed": [test]})
+        requests.insert(turn % 9, [correction, stricter, failure][turn // 9])
         replies = at_once(requests)
 
         status, changed = replies.pop(turn % 9)
