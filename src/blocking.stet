@@ -1,11 +1,11 @@
 // Which passes a failure keeps from counting, for one requirement.
 import ./evidence { Report }
-import ./family { Family, Model }
+import ./family { Family, Model, ancestry_is_a_line }
 
 // ## The definition
 
-// The failure is on `model` or an ancestor, and that descends from `tested` and isn't `tested`.
-pub spec fn lies_between(family: Family, failure: Report, tested: Int, model: Int) -> Bool {
+// The failed model comes after `tested`, on the way down to `model` or at its end.
+spec fn lies_between(family: Family, failure: Report, tested: Int, model: Int) -> Bool {
   family.descends(model, failure.tested)
     and family.descends(failure.tested, tested)
     and failure.tested != tested
@@ -23,6 +23,18 @@ pub spec fn is_blocked(family: Family, failures: [Report], pass: Report, model: 
   any failure in failures { blocks(family, failure, pass, model) }
 }
 
+// A new pass is newer than its own model's failures, so only one further down can block it.
+pub spec fn has_failure_between(
+  family: Family,
+  failures: [Report],
+  tested: Int,
+  model: Int,
+) -> Bool {
+  any failure in failures {
+    not failure.is_withdrawn and lies_between(family, failure, tested, model)
+  }
+}
+
 // ## Working it out
 
 // The newest standing failure on the nearest model in an ancestry that has one. It blocks all that
@@ -37,6 +49,13 @@ pub fn barrier_for(family: Family, failures: [Report], model: Model) -> Barrier 
     }
   }
 
+  claim every tested: Model {
+    if family.descends(model, tested) {
+      result.stops_new_pass_on(tested) == has_failure_between(family, failures, tested, model)
+    }
+  }
+
+  proof ancestry_is_a_line(family, model)
   if failures.is_empty() { return Barrier { failure: none } }
   Barrier { failure: evidence.nearest_standing(failures, family.ancestry_of(model)) }
 }

@@ -22,7 +22,7 @@ pub spec fn invalidates(family: Family, rule: Rule, model: Int) -> Bool {
 // model's own changes were part of the test.
 pub spec fn is_unbroken(family: Family, rule: Rule, tested: Int, model: Int) -> Bool {
   decreases model
-  claim if result { tested <= model }
+  claim if result { tested <= model and family.descends(model, tested) }
 
   if tested == model { return true }
   parent = family.parent_of(model) else return false

@@ -5,7 +5,7 @@ import ./carry { Reach, carries, invalidates, is_unbroken }
 import ./drift { Amount, Tolerance, is_tolerable }
 import ./family { Family, Model }
 
-// A newer report has a higher `filing_order`.
+// A newer report has a higher `filing_order`, and none both passes and fails one requirement.
 pub data Report is sql.Row { name: Text, tested: Model, filing_order: Int, is_withdrawn: Bool }
 
 // A family's reports for one requirement.
@@ -19,6 +19,41 @@ pub spec fn is_usable(reach: Reach, failures: [Report], pass: Report, model: Int
 
 pub spec fn is_covered(reach: Reach, results: Results, model: Int) -> Bool {
   any pass in results.passes { is_usable(reach, results.failures, pass, model) }
+}
+
+// A failed model and its descendants are covered only by a later test of that model, or by a test
+// of one of those descendants.
+pub proof fn never_borrows_past_a_failure(
+  reach: Reach,
+  results: Results,
+  failure: Report,
+  model: Model,
+) {
+  require model < reach.family.variants.size
+  require results.failures.has(failure), not failure.is_withdrawn
+  require reach.family.descends(model, failure.tested)
+  claim if find(reach, results, model) is some(pass) {
+    reach.family.descends(pass.tested, failure.tested)
+      and (pass.tested != failure.tested or pass.filing_order >= failure.filing_order)
+  }
+
+  family.ancestry_is_a_line(reach.family, model)
+}
+
+// A pass stays usable unless the model or an ancestor gains a standing failure. So filing one
+// disturbs no other branch, and withdrawing one disturbs nothing.
+pub proof fn other_failures_take_nothing_away(
+  reach: Reach,
+  before: [Report],
+  after: [Report],
+  pass: Report,
+  model: Model,
+) {
+  require every failure in after {
+    before.has(failure) or not is_inherited(reach.family, failure, model)
+  }
+
+  claim if is_usable(reach, before, pass, model) { is_usable(reach, after, pass, model) }
 }
 
 // Returns the usable pass on the nearest model. If that has several, it's the newest.

@@ -41,6 +41,18 @@ pub proof fn ancestry_goes_on(family: Family, model: Int, ancestor: Int) {
   }
 }
 
+// Of two ancestors of one model, the later descends from the earlier.
+pub proof fn ancestry_is_a_line(family: Family, model: Int) {
+  decreases model
+  claim every earlier: Model, later: Model {
+    if family.descends(model, earlier) and family.descends(model, later) {
+      family.descends(later, earlier) == (earlier <= later)
+    }
+  }
+
+  if family.parent_of(model) is some(parent) { ancestry_is_a_line(family, parent) }
+}
+
 // Returns the model and its ancestors, nearest first.
 pub fn Family.ancestry_of(self, model: Model) -> List<Model> {
   require model < @variants.size

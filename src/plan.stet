@@ -1,5 +1,5 @@
 // Chooses models to test, so that each report closes as many gaps as it can.
-import ./blocking { barrier_for, lies_between }
+import ./blocking { barrier_for, has_failure_between }
 import ./carry { Reach, carries }
 import ./evidence { Report, Results, is_covered }
 import ./family { Model }
@@ -10,11 +10,9 @@ pub data Suggestion { model: Model, closes: List<Model> }
 // A new pass on any of its `sources` would close it.
 data Gap { model: Model, sources: List<Model> }
 
-// A new pass is newer than its own model's failures, so only one further down can block it.
 spec fn would_close(reach: Reach, failures: [Report], tested: Int, model: Int) -> Bool {
-  carries(reach.family, reach.rule, tested, model) and every failure in failures {
-    failure.is_withdrawn or not lies_between(reach.family, failure, tested, model)
-  }
+  carries(reach.family, reach.rule, tested, model)
+    and not has_failure_between(reach.family, failures, tested, model)
 }
 
 spec fn lists_none_under_two(suggestions: [Suggestion]) -> Bool {
