@@ -102,17 +102,23 @@ fn file_report(staff: Compliance, edit tx: Tx, new: NewReport) -> Created<Filed>
   last_change = corrections.last_on_file(edit tx, place)
   has_failures = not new.failed.is_empty()
   keep_filing_order(edit tx, new.variant, has_failures)
-  added = tx.execute_and_count("""
+
+  // This returns what `find` would, which saves a statement.
+  report = tx.execute_one<FiledReport>("""
     insert into {access.reports_for(staff)}
       (name, variant, note, last_change, has_failures, recorded_by)
     values ({new.name}, {new.variant}, {new.note}, {last_change}, {has_failures}, {staff.name})
     on conflict do nothing
+    returning *,
+      array(select unnest({new.requirements}::text[]) order by 1) as requirements,
+      array(select unnest({new.failed}::text[]) order by 1) as failed,
+      null as withdrawn_by, null::timestamptz as withdrawn_at, null as withdrawal_reason
     """)
-  if added == 0 { fail names.taken() }
+    else fail names.taken()
 
   record_results(staff, edit tx, new)
   approvals = recheck_failed(staff, edit tx, new, place.family)
-  Created(Filed { report: format.Flat(find(edit tx, new.name)), approvals })
+  Created(Filed { report: format.Flat(report), approvals })
 }
 
 // A failure gets its `filing_order` before its recheck, so a pass could get a later one and yet be

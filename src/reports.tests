@@ -48,16 +48,16 @@ test "a withdrawn report stays on file, and is named in the gap that it leaves" 
 test "a report is shown with what it passed and what it failed, and either may be left out" {
   with_base_model((eve, cam) => {
     for (name, lists, passed, failed) in [
-      ("R1", `"requirements":["drop"]`, `["drop"]`, "[]"),
+      ("R1", `"requirements":["emissions","drop"]`, `["drop","emissions"]`, "[]"),
       ("R2", `"failed":["emissions","drop"]`, "[]", `["drop","emissions"]`),
       ("R3", `"requirements":["emissions"],"failed":["drop"]`, `["emissions"]`, `["drop"]`),
       ("R4", `"requirements":["drop"],"failed":[]`, `["drop"]`, "[]"),
     ] {
       filed = cam.post("/reports", `{"variant":"A","name":"` + name + `",` + lists + "}")
       expect filed.status() == 201
-      for shown in [filed, eve.get("/reports/{name}")] {
-        expect shown.json_at("requirements") == passed and shown.json_at("failed") == failed
-      }
+      shown = eve.get("/reports/{name}")
+      expect shown.json_at("requirements") == passed and shown.json_at("failed") == failed
+      expect filed.body == shown.body.trim_suffix("}") + `,"approvals":{"moved":[],"reopened":[]}}`
     }
   })
 }
