@@ -2,7 +2,7 @@
 
 An HTTP service on Postgres that follows device variants back through their design changes, to decide which earlier test reports still apply and what needs retesting.
 
-Engineers record each variant's parent and changes. Compliance staff say which changes invalidate each requirement's test, and how far each number may drift. They also file and withdraw reports, and approve variants.
+Engineers record each variant's parent and changes. Compliance staff say which changes invalidate each requirement's test, and how far each number may drift. They also file and withdraw reports of passed and failed tests, and approve variants.
 
 ## Running it
 
@@ -11,6 +11,8 @@ Engineers record each variant's parent and changes. Compliance staff say which c
     kit/bin/with-database tmp/main &
 
 That serves http://127.0.0.1:8080 on a development database, and needs Postgres 14 or later to be installed. To use your own database, set `DATABASE_URL` and run the program directly. It creates its tables, and several copies can share them. `HOST` and `PORT` say where it listens.
+
+A build from before failures were recorded would borrow past them. It won't start once this one has run, but stop any that's still serving before you file a failure.
 
 ## An example
 
@@ -43,6 +45,10 @@ A lamp was tested at 100 g, and its drop test allows 5% of drift. Two steps of 3
     post $CAM /approvals '{"variant":"L2","requirement":"drop"}'
     post $CAM /reports/R-1/withdrawal '{"reason":"Bad calibration"}'   # {"moved":[],"reopened":[1]}
 
+    post $CAM /reports '{"name":"R-2","variant":"L1","requirements":["drop"]}'
+    post $CAM /reports '{"name":"R-3","variant":"L2","failed":["drop"]}'
+    get $EVE /variants/L2/coverage       # a gap: L2 failed, so it can't borrow R-2
+
 ## The API
 
 Send a token as `Authorization: Bearer …`. An admin is shown each token that they issue, and is trusted with it, so an admin could act under any name.
@@ -58,20 +64,22 @@ A `?` marks a field that may be left out.
 | `POST /requirements/:name/revisions` | compliance | `replaces` (the revision in force), `title`, `rule` |
 | `POST /variants` | engineer | `name`, `parent?`, `changes` |
 | `POST /variants/:name/corrections` | engineer | `changes` that were overlooked, or had the wrong value |
-| `POST /reports` | compliance | `name`, `variant`, the `requirements` that it passed, `note?` |
+| `POST /reports` | compliance | `name`, `variant`, the `requirements?` that it passed, those that it `failed?`, `note?`. The two lists name 1 to 100 in all, none twice |
 | `POST /reports/:name/withdrawal` | compliance | `reason` |
 | `POST /approvals` | compliance | `variant`, `requirement` |
 
 - **A change** has a `feature` and a `note?`. If the feature is numeric, it also has the new `value`, which descendants inherit.
 - **A rule** lists the features whose every change invalidates a report, in `invalidated_by`. Each of its `tolerances` has a `feature`, a `limit`, and a `kind` of `absolute` or `percent` (of the tested model's value).
-- **A withdrawal, a revision or a correction** rechecks approvals in the same transaction. Its reply has the ids of those that `moved` to another report, and of those that were `reopened`.
+- **A failure** blocks its model's older passes of that requirement, and all of its ancestors' passes, for that model and its descendants. A newer pass on the model, or any pass on a descendant, carries as usual. Only withdrawing the report unblocks anything, and that takes back its passes too.
+- **A failure, a withdrawal, a revision or a correction** rechecks approvals in the same transaction. Its reply has the ids of those that `moved` to another report, and of those that were `reopened`. They're under `approvals`, except in a withdrawal's reply. A report that only passes leaves both empty.
+- **A recheck that needs over 2 minutes** may get 503 while others are writing, and then saves nothing.
 
 | Read | Filters | Reply |
 |-|-|-|
 | `GET /variants/:name/coverage` | `requirement`, which may be repeated | `covered` and `gaps` |
 | `GET /variants/:name/test-plan` | The same | A page of requirements, each with the `tests` that would close the gaps of this variant and its descendants |
 | `GET /variants`, `/variants/:name` | `family` (the base model's name) | One variant comes with its changes |
-| `GET /reports`, `/reports/:name` | `variant` | |
+| `GET /reports`, `/reports/:name` | `variant`, and a requirement that it `failed`, withdrawn or not | Each has `requirements` and `failed`, sorted by name |
 | `GET /approvals`, `/approvals/:id` | `variant`, and a `status` of `approved` or `reopened` | One approval comes with its `history` and `corrected_since_filing` |
 | `GET /requirements`, `/requirements/:name`, `/requirements/:name/revisions` | | |
 | `GET /features`, `/accounts` | | |
@@ -80,11 +88,14 @@ Any account can read, but only an admin can list accounts. `/healthz` needs no t
 
 Each `covered` entry has a list, `corrected_since_filing`, that says where the tested model's record was corrected after the report was filed. For each feature that the rule in force names, it has the tested model's latest change, its own or inherited, if that came after the filing. An approval has the same list for the report that it rests on, in `GET /approvals/:id` and in the reply to `POST /approvals`.
 
-A gap's `cause` has one of these kinds. The gap also names any `withdrawn_report` that would have covered it.
+An entry that cites an ancestor's report may also have `doubted_by`. That's the newest standing failure on any descendant of the tested model that the report would carry to, if failures were ignored. The variant is still covered.
+
+A gap's `cause` goes by the nearest model in the variant's ancestry with a standing pass or failure, and by that model's newest. The gap also names any `withdrawn_report` that would have covered it, which a blocked pass wouldn't.
 
 | `kind` | Meaning |
 |-|-|
 | `no_report` | Neither the variant nor an ancestor has a report that stands |
+| `failed` | The nearest `report` is a failure |
 | `invalidated` | The nearest `report` is cut off by this `change` |
 | `drifted` | This `change` took a number outside the `tolerance`. It has the nearest `report`, its `tested_value`, this variant's `value`, and the `drift` between them |
 
@@ -92,30 +103,33 @@ A gap's `cause` has one of these kinds. The gap also names any `withdrawn_report
 
 ### Proved
 These hold of the code that decides, for any family, rule and reports:
-- A variant is covered exactly when it or an ancestor has a report that isn't withdrawn, with no invalidating change since, and with every tolerance met between the tested model and this one. That comparison neither rounds nor overflows, and a number that neither model has counts as met. The report that's cited is on the nearest such model.
-- The change that's blamed for a gap comes after every standing report in the variant's ancestry, and the variant has it. The rule forbids it, or it took a number out of a tolerance that the variant is still outside. A gap has no change to blame only if its ancestry has no standing report.
+- A variant is covered exactly when it or an ancestor has a pass that's neither withdrawn nor blocked by a standing failure, with no invalidating change since, and with every tolerance met between the tested model and this one. That comparison neither rounds nor overflows, and a number that neither model has counts as met. The report that's cited is on the nearest such model.
+- A model with a standing failure, and its descendants, are never covered by its ancestors' passes or its own older ones.
+- A gap is put down to a failure, or to what stops a pass, only if that's the newest standing report on the nearest model that has one.
+- The change that's blamed for a gap comes after every standing pass in the variant's ancestry, and the variant has it. The rule forbids it, or it took a number out of a tolerance that the variant is still outside. A gap has no change or failure to blame only if its ancestry has no standing report.
 - A gap names a withdrawn report exactly when one would have covered it, and names only such a report.
-- An approval that's rechecked keeps its report exactly when that's still usable, is only moved to a usable one, and is reopened exactly when there's none.
+- An approval that's rechecked keeps its report exactly when that's still usable, is only moved to a usable one, and is reopened exactly when there's none. A new failure leaves a pass usable for all but that model and its descendants, and withdrawing one leaves every usable pass so.
+- A borrowed pass is doubted exactly when it would carry to a descendant of the tested model that has a standing failure, and by the newest such failure. A variant's own pass is never doubted.
 - The changes that are considered for `corrected_since_filing` are exactly the tested model's latest, its own or inherited, to the features that the rule names. Each number that drift is measured from comes from one of them. Picking out those that came after the filing is only tested.
-- A test plan lists every gap that was asked about under exactly one test, whose report would carry to it, and lists nothing that's covered. Each test closes a gap that no other in the plan would, and filing them all leaves no gap.
+- A test plan lists every gap that was asked about under exactly one test, whose pass would carry to it and not be blocked, and lists nothing that's covered. Each test closes a gap that no other in the plan would, and passing them all leaves no gap.
 
-All of these come to an end, and the first five never panic. That planning doesn't panic is only tested, and so is its preference for a model whose test serves several descendants. Plans are greedy, so a shorter one may exist.
+All of these come to an end, and all but planning never panic. That planning doesn't panic is only tested, and so is its preference for a model whose test serves several descendants. Plans are greedy, so a shorter one may exist.
 
 The proofs stop at the database and at the reply. They don't show that the deciding code is given the right rows, or that its answer is what's saved and sent.
 
 ### Checked by the database at each commit
-- No approval rests on a withdrawn report, or on one for another requirement.
-- No correction or revision leaves an approval on a report that it has cut off. This check states the rule a second time, in SQL (src/cut_off.stet). To hold in a race it needs every writer to be serializable, as the service is.
+- No approval rests on a withdrawn report, or on one that didn't pass its requirement.
+- No correction or revision leaves an approval on a report that it has cut off, and no new failure leaves one on a pass that it blocks. These checks state the rules a second time, in SQL (src/cut_off.stet). To hold in a race they need every writer to be serializable, as the service is.
 - No variant, change, feature, revision, report, withdrawal or step of an approval's history is edited or deleted.
 - No approval is deleted, or given another variant or requirement.
 - A requirement's latest revision is the one in force.
 
-A request that would break one of these fails, and nothing is saved. The database doesn't check that a report carries when an approval is granted on it, or moved to it by a withdrawal.
+A request that would break one of these fails, and nothing is saved. The database doesn't check that a report carries when an approval is granted on it, or moved to it by a withdrawal or a failure. Nor does it check a new or moved approval against failures that were already on file.
 
 ### Only tested
-- **Loading, saving and the replies,** including approvals' histories, each `corrected_since_filing`, which of one model's reports is cited, and which of several changes is blamed. Generated histories, with two families, two requirements and both kinds of limit, are compared with a plain version of the spec (src/plain.tests). They also try the database's check of corrections and revisions.
+- **Loading, saving and the replies,** including approvals' histories, each `corrected_since_filing`, which of one model's reports covers a variant, and which of several changes is blamed. Generated histories, with two families, two requirements and both kinds of limit, are compared with a plain version of the spec (src/plain.tests). They also try the database's checks of corrections, revisions and failures.
 - **Filters.** Every list is tried with names that it doesn't know.
 - **Roles and tokens.** Every route is tried as every role, and replies are searched for the tokens' hashes.
-- **Races and crashes,** in simulation, including a correction that's saved while a report is being filed. Two real servers also race approvals against withdrawals, corrections and revisions. Long ones are tested beside streams of other writes.
-- **Very many reports.** The deciding code is given only each model's newest standing report and its newest withdrawn one. The generated histories check that this changes no answer, and scripts withdraw, correct and revise under 50,000 and 80,000 reports. Those need `psql`.
-- **The quotas** on a family, a variant's changes, requirements and a rule, each at its edge. slow/largest.py times the costly routes at those limits.
+- **Races and crashes,** in simulation, including a correction or a failure that's still being saved when a pass is filed. Two real servers also race approvals against withdrawals, corrections, revisions and failures. Long ones are tested beside streams of other writes.
+- **Very many reports.** The deciding code is given only each model's newest standing pass and its newest withdrawn one, and the same of its failures. The generated histories check that this changes no answer, and scripts withdraw, correct and revise under 50,000 and 80,000 reports. Another files failures among 50,000 passes and 50,000 failures. Those need `psql`.
+- **The quotas** on a family, a variant's changes, requirements, a rule and a report's lists, each at its edge. slow/largest.py times the costly routes at those limits, and slow/most_failures.py with failures on every model.
