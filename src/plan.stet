@@ -23,8 +23,14 @@ spec fn lists_none_under_two(suggestions: [Suggestion]) -> Bool {
   }
 }
 
-// Returns tests that cover the `wanted` models for one requirement.
-pub fn suggest(reach: Reach, results: Results, wanted: [Model]) -> List<Suggestion> {
+// Returns tests that cover the `wanted` models for one requirement. A model in `no_sample` is a
+// last resort.
+pub fn suggest(
+  reach: Reach,
+  results: Results,
+  wanted: [Model],
+  no_sample: Set<Model> = Set(),
+) -> List<Suggestion> {
   require every model in wanted { model < reach.family.variants.size }
   claim terminates
 
@@ -52,7 +58,7 @@ pub fn suggest(reach: Reach, results: Results, wanted: [Model]) -> List<Suggesti
   }
 
   gaps = gaps_among(reach, results, wanted)
-  share_out(gaps, without_spares(gaps, choose_greedily(gaps, reach.family.variants.size)))
+  share_out(gaps, choose(gaps, no_sample, reach.family.variants.size))
 }
 
 spec fn has_passed_all(results: Results, suggestions: [Suggestion]) -> Bool {
@@ -71,12 +77,13 @@ pub proof fn following_a_plan_leaves_no_gap(
   before: Results,
   after: Results,
   wanted: [Model],
+  no_sample: Set<Model>,
 ) {
   require every model in wanted { model < reach.family.variants.size }
   require every pass in before.passes { after.passes.has(pass) }
   require after.failures == before.failures
 
-  claim if suggest(reach, before, wanted) returns suggestions {
+  claim if suggest(reach, before, wanted, no_sample) returns suggestions {
     if has_passed_all(after, suggestions) {
       every model in wanted { is_covered(reach, after, model) }
     }
@@ -151,9 +158,23 @@ spec fn is_needed(gaps: [Gap], chosen: [Model], model: Model) -> Bool {
   }
 }
 
+// A gap is stranded if only a model with no sample could close it. It still gets a test, or passing
+// the plan would leave it open.
+fn choose(gaps: [Gap], no_sample: Set<Model>, family_size: Size) -> List<Model> {
+  var stranded = List<Gap>(), testable = List<Gap>()
+  for gap in gaps {
+    sources = gap.sources.filter(source => not no_sample.has(source))
+    if sources.is_empty() { stranded.push(gap) } else { testable.push(Gap { ..gap, sources }) }
+  }
+
+  // These lose their spares first, so that none is kept for a gap that a sample could close.
+  last_resorts = without_spares(stranded, choose_greedily(stranded, family_size))
+  without_spares(gaps, choose_greedily(testable, family_size) + last_resorts)
+}
+
 // Finding the very fewest tests is set cover, so this takes the most useful model each time.
 fn choose_greedily(gaps: [Gap], family_size: Size) -> List<Model> {
-  proved require every gap in gaps { gap.sources.has(gap.model) }
+  proved require every gap in gaps { not gap.sources.is_empty() }
 
   claim closes_all(gaps, result)
   claim result.all_distinct(model => model)
@@ -163,7 +184,7 @@ fn choose_greedily(gaps: [Gap], family_size: Size) -> List<Model> {
   while not open.is_empty() {
     decreases open.size
     invariant every gap in open {
-      gap.sources.has(gap.model) and every model in chosen { not gap.sources.has(model) }
+      not gap.sources.is_empty() and every model in chosen { not gap.sources.has(model) }
     }
 
     invariant every gap in gaps {
