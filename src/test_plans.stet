@@ -21,20 +21,26 @@ pub fn add_reads(edit router: http.Router<Text>) {
 data TestPlan is Json { requirement: Text, tests: List<Test> }
 data Test { model: Text, closes: List<Text> }
 
+// These aren't read as Names, since a malformed one would be refused with its index in the `field`.
+data Samples is http.Query { no_sample: List<Text> = [] }
+
 fn show_test_plan(
   _: Reader,
   edit tx: Tx,
   name: Name,
   selection: Selection,
+  samples: Samples,
   paging: Wanted<100>,
 ) -> Page<TestPlan> {
   place = error.found(variants.find(edit tx, name))
+  named = variants.all_named_in(edit tx, "no_sample", samples.no_sample)
+  no_sample = Set.of(named.filter(one => one.family == place.family).map(one => one.position))
   models = load.family_of(edit tx, place.family)
   wanted = models.descendants_of(place.position)
   page = requirements.page_in(edit tx, selection, paging.page())
   items = page.items.map(requirement => {
     results = load.results_of(edit tx, place.family, requirement.name)
-    suggestions = plan.suggest(Reach(models, requirement.rule.value), results, wanted)
+    suggestions = plan.suggest(Reach(models, requirement.rule.value), results, wanted, no_sample)
     tests = suggestions.map(suggestion => with_names(models, suggestion))
     TestPlan { requirement: requirement.name, tests }
   })

@@ -40,8 +40,22 @@ pub fn find(edit tx: Tx, name: Str) -> Place? {
 
 // Finds a variant that a request's `field` names.
 pub fn named_in(edit tx: Tx, field: Str, name: Str) -> Place {
-  find(edit tx, name) else fail names.bad_field(field, "isn't a known variant")
+  find(edit tx, name) else fail unknown(field)
 }
+
+// Finds all the variants that a repeated `field` names, each once, with one statement.
+pub fn all_named_in(edit tx: Tx, field: Str, given: [Text]) -> List<Place> {
+  if given.is_empty() { return [] }
+
+  // Text that isn't a name may hold what the database can't take, such as a NUL.
+  wanted = given.filter(text => Name.of(text) is not none)
+  places =
+    tx.all<Place>("select family, position from {access.variants()} where name = any({wanted})")
+  if places.size != Set.of(given).size { fail unknown(field) }
+  places
+}
+
+fn unknown(field: Str) -> error.Error { names.bad_field(field, "isn't a known variant") }
 
 // ## Reading
 
