@@ -28,7 +28,8 @@ type Action =
   | revise(Requirement, Rule)
 
 // Approving whatever is covered gives the next action approvals to disturb.
-data Turn { action: Action, skips_approving: Bool = false }
+data Turn { action: Action, skips_approving: Bool = false, no_sample: Picks = [] }
+type Picks = List<Size> where it.size <= 6
 type Turns = List<Turn> where 8 <= it.size <= 16
 
 data Event is Json { step: Text, report: Text?, revision: Int, recorded_by: Text }
@@ -270,9 +271,11 @@ fn compare_gap(lab: Lab, requirement: Requirement, device: Int, gap: json.Node) 
 data PlannedTest is Json { model: Text, closes: List<Text> }
 
 // Each gap at or below `top` is listed once, under a test that closes it. Each test is the only one
-// to close some gap.
-fn Trial.compare_plan(self, top: Int) {
-  shown = @cam.get("/variants/{top}/test-plan")
+// to close some gap, and if its model has no sample, it lists one that no model with a sample
+// could.
+fn Trial.compare_plan(self, top: Int, no_sample: List<Int> = []) {
+  query = no_sample.map(device => "no_sample={device}").join("&")
+  shown = @cam.get("/variants/{top}/test-plan?{query}")
   for at, requirement in Requirement.all {
     expect shown.text_at("items.{at}.requirement") == requirement.name
     tests = json.decode<List<PlannedTest>>(shown.json_at("items.{at}.tests"))
@@ -289,6 +292,11 @@ fn Trial.compare_plan(self, top: Int) {
       })
 
       expect closers.all(found => found.has(planned)) and closers.any(found => found.size == 1)
+      if no_sample.has(device_named(planned.model)) {
+        expect planned.closes.any(
+          gap => not @lab.can_close_without(requirement, no_sample, device_named(gap))
+        )
+      }
     }
   }
 }
@@ -321,9 +329,11 @@ fn Trial.compare_approvals(self) {
 fn Trial.play(edit self, turn: Turn) {
   @act(turn.action)
   @compare_approvals()
+  no_sample: List<Int> = turn.no_sample.map(pick => pick % @lab.devices.size)
   for device in 0..@lab.devices.size {
     @compare_coverage(device)
     @compare_plan(device)
+    if not no_sample.is_empty() { @compare_plan(device, no_sample) }
     if turn.skips_approving { continue }
     for requirement in Requirement.all { @try_to_approve(device, requirement) }
   }
@@ -416,6 +426,18 @@ test "they agree on failures above, below and beside passes, and on taking each 
     :withdraw(3),
   ]
   compare_history(actions.map(action => Turn { action }))
+}
+
+test "they agree on plans around models with no sample, whether or not another can stand in" {
+  compare_history([
+    Turn { action: :derive(1, [:radio]), no_sample: [4] },
+    Turn { action: :derive(0, [:mass(:heavier)]), no_sample: [4, 1] },
+    Turn { action: :derive(0, [:mass(:heaviest)]), no_sample: [5, 6, 5] },
+    Turn { action: :failure(5, :one(:drop)), no_sample: [5] },
+    Turn { action: :withdraw(0), no_sample: [0, 4, 6] },
+    Turn { action: :report(4, :both), no_sample: [0, 2, 4, 5, 6] },
+    Turn { action: :withdraw(1), no_sample: [3, 2] },
+  ])
 }
 
 // ## Crashes and strangers
