@@ -57,8 +57,14 @@ pub fn suggest(
     }
   }
 
+  family_size = reach.family.variants.size
   gaps = gaps_among(reach, results, wanted)
-  share_out(gaps, choose(gaps, no_sample, reach.family.variants.size))
+  last_resorts = choose_last_resorts(gaps, no_sample, family_size)
+  chosen = choose_greedily(leaving_out(gaps, no_sample), family_size) + last_resorts
+
+  // The last two steps search each gap's sources once for each test, so those are kept short.
+  narrowed = leaving_out(gaps, no_sample.difference(Set.of(last_resorts)))
+  share_out(narrowed, without_spares(narrowed, chosen))
 }
 
 spec fn has_passed_all(results: Results, suggestions: [Suggestion]) -> Bool {
@@ -158,36 +164,39 @@ spec fn is_needed(gaps: [Gap], chosen: [Model], model: Model) -> Bool {
   }
 }
 
-// A gap is stranded if only a model with no sample could close it. It still gets a test, or passing
-// the plan would leave it open.
-fn choose(gaps: [Gap], no_sample: Set<Model>, family_size: Size) -> List<Model> {
-  var stranded = List<Gap>(), testable = List<Gap>()
-  for gap in gaps {
-    sources = gap.sources.filter(source => not no_sample.has(source))
-    if sources.is_empty() { stranded.push(gap) } else { testable.push(Gap { ..gap, sources }) }
-  }
+// A gap that only a model with no sample could close still gets a test, or passing the plan would
+// leave it open. Spares go now, so that none is kept later for a gap that a sample could close.
+fn choose_last_resorts(gaps: [Gap], no_sample: Set<Model>, family_size: Size) -> List<Model> {
+  stranded = gaps.filter(gap => gap.sources.all(source => no_sample.has(source)))
+  without_spares(stranded, choose_greedily(stranded, family_size))
+}
 
-  // These lose their spares first, so that none is kept for a gap that a sample could close.
-  last_resorts = without_spares(stranded, choose_greedily(stranded, family_size))
-  without_spares(gaps, choose_greedily(testable, family_size) + last_resorts)
+// Takes these models out of each gap's sources, and drops the gaps that are left with none.
+fn leaving_out(take gaps: List<Gap>, models: Set<Model>) -> List<Gap> {
+  if models.is_empty() { return gaps }
+
+  for edit gap in gaps { gap.sources.retain(source => not models.has(source)) }
+  gaps.retain(gap => not gap.sources.is_empty())
+  gaps
 }
 
 // Finding the very fewest tests is set cover, so this takes the most useful model each time.
-fn choose_greedily(gaps: [Gap], family_size: Size) -> List<Model> {
+fn choose_greedily(take gaps: List<Gap>, family_size: Size) -> List<Model> {
   proved require every gap in gaps { not gap.sources.is_empty() }
 
   claim closes_all(gaps, result)
   claim result.all_distinct(model => model)
   claim terminates
 
-  var open = copy gaps, chosen = List<Model>()
+  spec given = gaps
+  var open = gaps, chosen = List<Model>()
   while not open.is_empty() {
     decreases open.size
     invariant every gap in open {
       not gap.sources.is_empty() and every model in chosen { not gap.sources.has(model) }
     }
 
-    invariant every gap in gaps {
+    invariant every gap in given {
       open.has(gap) or any model in chosen { gap.sources.has(model) }
     }
 
