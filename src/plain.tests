@@ -184,8 +184,14 @@ pub fn Lab.would_close(self, requirement: Requirement, tested: Int, device: Int)
   after.would_cover(requirement, @reports.size, device)
 }
 
-pub fn Lab.can_close_without(self, requirement: Requirement, no_sample: [Int], device: Int) -> Bool {
-  up_to(@devices.size).any(tested => not no_sample.has(tested) and @would_close(requirement, tested, device))
+pub fn Lab.can_close_without(
+  self,
+  requirement: Requirement,
+  no_sample: [Int],
+  device: Int,
+) -> Bool {
+  up_to(@devices.size)
+    .any(tested => not no_sample.has(tested) and @would_close(requirement, tested, device))
 }
 
 // Returns the newest withdrawn report that would have covered the device.

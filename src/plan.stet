@@ -15,6 +15,29 @@ spec fn would_close(reach: Reach, failures: [Report], tested: Int, model: Int) -
     and not has_failure_between(reach.family, failures, tested, model)
 }
 
+spec fn could_close_without(
+  reach: Reach,
+  failures: [Report],
+  no_sample: Set<Model>,
+  model: Int,
+) -> Bool {
+  any tested: Model {
+    not no_sample.has(tested) and would_close(reach, failures, tested, model)
+  }
+}
+
+spec fn no_other_closes(
+  reach: Reach,
+  failures: [Report],
+  suggestions: [Suggestion],
+  at: Int,
+  model: Int,
+) -> Bool {
+  every other_at, other in suggestions {
+    other_at == at or not would_close(reach, failures, other.model, model)
+  }
+}
+
 spec fn lists_none_under_two(suggestions: [Suggestion]) -> Bool {
   every at, suggestion in suggestions {
     every earlier in suggestions[..at] {
@@ -50,21 +73,86 @@ pub fn suggest(
 
   // Nobody pays for a test that could be left out: each closes a gap that no other would.
   claim every at, suggestion in result {
-    any model in suggestion.closes {
-      every other_at, other in result {
-        other_at == at or not would_close(reach, results.failures, other.model, model)
-      }
+    any model in suggestion.closes { no_other_closes(reach, results.failures, result, at, model) }
+  }
+
+  // A model with no sample is suggested only for a gap that neither a model with a sample nor
+  // another of the plan's tests would close.
+  claim every at, suggestion in result {
+    not no_sample.has(suggestion.model) or any model in suggestion.closes {
+      not could_close_without(reach, results.failures, no_sample, model)
+        and no_other_closes(reach, results.failures, result, at, model)
     }
   }
 
   family_size = reach.family.variants.size
   gaps = gaps_among(reach, results, wanted)
   last_resorts = choose_last_resorts(gaps, no_sample, family_size)
-  chosen = choose_greedily(leaving_out(gaps, no_sample), family_size) + last_resorts
+  preferred = choose_greedily(leaving_out(gaps, no_sample), family_size)
+  prove every model in preferred { not no_sample.has(model) }
+  prove every gap in gaps {
+    is_stranded(gap, no_sample) or any model in preferred { gap.sources.has(model) }
+  }
+
+  chosen = preferred + last_resorts
+  prove closes_all(gaps, chosen)
+  prove chosen.all_distinct(model => model)
 
   // The last two steps search each gap's sources once for each test, so those are kept short.
-  narrowed = leaving_out(gaps, no_sample.difference(Set.of(last_resorts)))
-  share_out(narrowed, without_spares(narrowed, chosen))
+  ruled_out = no_sample.difference(Set.of(last_resorts))
+  prove every model in chosen { not ruled_out.has(model) }
+  spec all_gaps = gaps
+  narrowed = leaving_out(gaps, ruled_out)
+  prove every gap in all_gaps {
+    any left in narrowed { is_what_remains(left, gap, ruled_out) }
+  }
+
+  prove every left in narrowed {
+    every source: Model {
+      left.sources.has(source)
+        == (would_close(reach, results.failures, source, left.model) and not ruled_out.has(source))
+    }
+  }
+
+  prove closes_all(narrowed, chosen)
+  kept = without_spares(narrowed, chosen)
+  prove every model in kept { chosen.has(model) }
+  prove every gap in all_gaps {
+    not is_stranded(gap, no_sample)
+      or not could_close_without(reach, results.failures, no_sample, gap.model)
+  }
+
+  prove every model in kept {
+    not no_sample.has(model)
+      or any gap in all_gaps { is_stranded(gap, no_sample) and rests_on(gap, kept, model) }
+  }
+
+  prove every model in kept {
+    not no_sample.has(model) or any left in narrowed {
+      not could_close_without(reach, results.failures, no_sample, left.model)
+        and rests_on(left, kept, model)
+    }
+  }
+
+  suggestions = share_out(narrowed, kept)
+  prove every at, suggestion in suggestions {
+    every left in narrowed {
+      if rests_on(left, kept, suggestion.model) {
+        suggestion.closes.has(left.model)
+          and no_other_closes(reach, results.failures, suggestions, at, left.model)
+      }
+    }
+  }
+
+  prove every at, suggestion in suggestions {
+    not no_sample.has(suggestion.model) or any left in narrowed {
+      not could_close_without(reach, results.failures, no_sample, left.model)
+        and suggestion.closes.has(left.model)
+        and no_other_closes(reach, results.failures, suggestions, at, left.model)
+    }
+  }
+
+  suggestions
 }
 
 spec fn has_passed_all(results: Results, suggestions: [Suggestion]) -> Bool {
@@ -157,25 +245,70 @@ spec fn closes_all(gaps: [Gap], chosen: [Model]) -> Bool {
   }
 }
 
+// Of those chosen, just this model would close the gap.
+spec fn rests_on(gap: Gap, chosen: [Model], model: Model) -> Bool {
+  gap.sources.has(model) and every other in chosen { other == model or not gap.sources.has(other) }
+}
+
 spec fn is_needed(gaps: [Gap], chosen: [Model], model: Model) -> Bool {
-  any gap in gaps {
-    gap.sources.has(model)
-      and every other in chosen { other == model or not gap.sources.has(other) }
-  }
+  any gap in gaps { rests_on(gap, chosen, model) }
+}
+
+spec fn is_stranded(gap: Gap, no_sample: Set<Model>) -> Bool {
+  every source in gap.sources { no_sample.has(source) }
 }
 
 // A gap that only a model with no sample could close still gets a test, or passing the plan would
 // leave it open. Spares go now, so that none is kept later for a gap that a sample could close.
 fn choose_last_resorts(gaps: [Gap], no_sample: Set<Model>, family_size: Size) -> List<Model> {
+  proved require every gap in gaps { not gap.sources.is_empty() }
+
+  claim result.all_distinct(model => model)
+  claim every gap in gaps {
+    not is_stranded(gap, no_sample) or any model in result { gap.sources.has(model) }
+  }
+
+  claim every model in result {
+    no_sample.has(model)
+      and any gap in gaps { is_stranded(gap, no_sample) and rests_on(gap, result, model) }
+  }
+
   stranded = gaps.filter(gap => gap.sources.all(source => no_sample.has(source)))
   without_spares(stranded, choose_greedily(stranded, family_size))
 }
 
+spec fn is_what_remains(left: Gap, gap: Gap, models: Set<Model>) -> Bool {
+  left.model == gap.model and every source: Model {
+    left.sources.has(source) == (gap.sources.has(source) and not models.has(source))
+  }
+}
+
 // Takes these models out of each gap's sources, and drops the gaps that are left with none.
 fn leaving_out(take gaps: List<Gap>, models: Set<Model>) -> List<Gap> {
+  proved require every gap in gaps { not gap.sources.is_empty() }
+
+  claim every left in result {
+    not left.sources.is_empty() and any gap in old gaps { is_what_remains(left, gap, models) }
+  }
+
+  claim every gap in old gaps {
+    is_stranded(gap, models) or any left in result { is_what_remains(left, gap, models) }
+  }
+
   if models.is_empty() { return gaps }
 
-  for edit gap in gaps { gap.sources.retain(source => not models.has(source)) }
+  for at in 0..gaps.size {
+    invariant gaps.size == (old gaps).size
+    invariant every done in 0..at { is_what_remains(gaps[done], (old gaps)[done], models) }
+    invariant every later in at..gaps.size { gaps[later] == (old gaps)[later] }
+
+    gaps[at].sources.retain(source => not models.has(source))
+  }
+
+  prove every at, gap in old gaps {
+    is_what_remains(gaps[at], gap, models) and gaps.has(gaps[at])
+  }
+
   gaps.retain(gap => not gap.sources.is_empty())
   gaps
 }
@@ -184,7 +317,11 @@ fn leaving_out(take gaps: List<Gap>, models: Set<Model>) -> List<Gap> {
 fn choose_greedily(take gaps: List<Gap>, family_size: Size) -> List<Model> {
   proved require every gap in gaps { not gap.sources.is_empty() }
 
-  claim closes_all(gaps, result)
+  claim closes_all(old gaps, result)
+  claim every model in result {
+    any gap in old gaps { gap.sources.has(model) }
+  }
+
   claim result.all_distinct(model => model)
   claim terminates
 
@@ -198,6 +335,11 @@ fn choose_greedily(take gaps: List<Gap>, family_size: Size) -> List<Model> {
 
     invariant every gap in given {
       open.has(gap) or any model in chosen { gap.sources.has(model) }
+    }
+
+    invariant every gap in open { given.has(gap) }
+    invariant every model in chosen {
+      any gap in given { gap.sources.has(model) }
     }
 
     best = most_useful(open, family_size)
@@ -248,7 +390,7 @@ fn without_spares(gaps: [Gap], chosen: [Model]) -> List<Model> {
   proved require closes_all(gaps, chosen)
 
   claim closes_all(gaps, result)
-  claim every model in result { is_needed(gaps, result, model) }
+  claim every model in result { chosen.has(model) and is_needed(gaps, result, model) }
   claim if chosen.all_distinct(model => model) { result.all_distinct(model => model) }
 
   var kept = Set.of(chosen)
