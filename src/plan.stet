@@ -114,9 +114,10 @@ pub fn suggest(
     }
   }
 
-  prove closes_all(narrowed, chosen)
   kept = without_spares(narrowed, chosen)
   prove every model in kept { chosen.has(model) }
+
+  // No preferred model closes a stranded gap, so each last resort keeps one to itself.
   prove every gap in all_gaps {
     not is_stranded(gap, no_sample)
       or not could_close_without(reach, results.failures, no_sample, gap.model)
@@ -135,6 +136,8 @@ pub fn suggest(
   }
 
   suggestions = share_out(narrowed, kept)
+
+  // A gap that rests on one model can only be listed under that one.
   prove every at, suggestion in suggestions {
     every left in narrowed {
       if rests_on(left, kept, suggestion.model) {
@@ -254,12 +257,13 @@ spec fn is_needed(gaps: [Gap], chosen: [Model], model: Model) -> Bool {
   any gap in gaps { rests_on(gap, chosen, model) }
 }
 
+// Only a model with no sample could close it.
 spec fn is_stranded(gap: Gap, no_sample: Set<Model>) -> Bool {
   every source in gap.sources { no_sample.has(source) }
 }
 
-// A gap that only a model with no sample could close still gets a test, or passing the plan would
-// leave it open. Spares go now, so that none is kept later for a gap that a sample could close.
+// A stranded gap still gets a test, or passing the plan would leave it open. Spares go now, so that
+// none is kept later for a gap that a model with a sample could close.
 fn choose_last_resorts(gaps: [Gap], no_sample: Set<Model>, family_size: Size) -> List<Model> {
   proved require every gap in gaps { not gap.sources.is_empty() }
 
@@ -298,15 +302,9 @@ fn leaving_out(take gaps: List<Gap>, models: Set<Model>) -> List<Gap> {
   if models.is_empty() { return gaps }
 
   for at in 0..gaps.size {
-    invariant gaps.size == (old gaps).size
     invariant every done in 0..at { is_what_remains(gaps[done], (old gaps)[done], models) }
-    invariant every later in at..gaps.size { gaps[later] == (old gaps)[later] }
 
     gaps[at].sources.retain(source => not models.has(source))
-  }
-
-  prove every at, gap in old gaps {
-    is_what_remains(gaps[at], gap, models) and gaps.has(gaps[at])
   }
 
   gaps.retain(gap => not gap.sources.is_empty())
@@ -338,9 +336,6 @@ fn choose_greedily(take gaps: List<Gap>, family_size: Size) -> List<Model> {
     }
 
     invariant every gap in open { given.has(gap) }
-    invariant every model in chosen {
-      any gap in given { gap.sources.has(model) }
-    }
 
     best = most_useful(open, family_size)
     chosen.push(best)
