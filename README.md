@@ -41,6 +41,7 @@ A lamp was tested at 100 g, and its drop test allows 5% of drift. Two steps of 3
     get $EVE /variants/L2/coverage       # covered by R-1
     get $EVE /variants/L3-red/coverage   # a gap: 6 g of drift, since L3's larger battery
     get $EVE /variants/L1/test-plan      # test L3, which closes L3 and L3-red
+    get $EVE '/variants/L1/test-plan?no_sample=L3'   # test L2 in its place
 
     post $CAM /approvals '{"variant":"L2","requirement":"drop"}'
     post $CAM /reports/R-1/withdrawal '{"reason":"Bad calibration"}'   # {"moved":[],"reopened":[1]}
@@ -77,7 +78,7 @@ A `?` marks a field that may be left out.
 | Read | Filters | Reply |
 |-|-|-|
 | `GET /variants/:name/coverage` | `requirement`, which may be repeated | `covered` and `gaps` |
-| `GET /variants/:name/test-plan` | The same | A page of requirements, each with the `tests` that would close the gaps of this variant and its descendants |
+| `GET /variants/:name/test-plan` | The same, and `no_sample`, which may be repeated too | A page of requirements, each with the `tests` that would close the gaps of this variant and its descendants |
 | `GET /variants`, `/variants/:name` | `family` (the base model's name) | One variant comes with its changes |
 | `GET /reports`, `/reports/:name` | `variant`, and a requirement that it `failed`, withdrawn or not | Each has `requirements` and `failed`, sorted by name |
 | `GET /approvals`, `/approvals/:id` | `variant`, and a `status` of `approved` or `reopened` | One approval comes with its `history` and `corrected_since_filing` |
@@ -85,6 +86,12 @@ A `?` marks a field that may be left out.
 | `GET /features`, `/accounts` | | |
 
 Any account can read, but only an admin can list accounts. `/healthz` needs no token. A page has up to 100 `items`, or `limit`. If it has a `next`, send that as `after` for more. A refusal has an `error`, and often a `code` or the `field` at fault. A filter gets 400 unless it has the exact name of a variant, a base model or a requirement, whichever it asks for.
+
+`no_sample` names a variant that you can't send to the lab, as in `?no_sample=L3&no_sample=L1`. The plan suggests other models in its place, for every requirement in the reply. As ever, it prefers one whose test serves several, and then the newer.
+- Only the named models lack a sample, and not their relatives. They still appear in `closes`, and their passes and failures count as usual.
+- **A named model is still suggested where no other could close a gap,** as when it has failed or has an invalidating change of its own. Its test comes after the others, and any that it makes needless are dropped. Nothing marks it, so look for your names among the `model`s.
+- A variant of another family changes nothing, and a repeated name counts once. Anything but a variant's exact name gets 400 with the `field` `no_sample`.
+- The list isn't saved, so send it with each page. It has to fit in the 32 KB that any request has for its address and headers, which is about 1,500 names of 10 characters.
 
 Each `covered` entry has a list, `corrected_since_filing`, that says where the tested model's record was corrected after the report was filed. For each feature that the rule in force names, it has the tested model's latest change, its own or inherited, if that came after the filing. An approval has the same list for the report that it rests on, in `GET /approvals/:id` and in the reply to `POST /approvals`.
 
@@ -111,9 +118,10 @@ These hold of the code that decides, for any family, rule and reports:
 - An approval that's rechecked keeps its report exactly when that's still usable, is only moved to a usable one, and is reopened exactly when there's none. A new failure leaves a pass usable for all but that model and its descendants, and withdrawing one leaves every usable pass so.
 - A borrowed pass is doubted exactly when it would carry to a descendant of the tested model that has a standing failure, and by the newest such failure. A variant's own pass is never doubted.
 - The changes that are considered for `corrected_since_filing` are exactly the tested model's latest, its own or inherited, to the features that the rule names. Each number that drift is measured from comes from one of them. Picking out those that came after the filing is only tested.
-- A test plan lists every gap that was asked about under exactly one test, whose pass would carry to it and not be blocked, and lists nothing that's covered. Each test closes a gap that no other in the plan would, and passing them all leaves no gap.
+- A test plan lists every gap that was asked about under exactly one test, whose pass would carry to it and not be blocked, and lists nothing that's covered. Each test closes a gap that no other in the plan would, and passing them all leaves no gap. That holds whichever models have no sample.
+- A model with no sample is suggested only if it closes a gap that no model with a sample could, and that no other test in the plan would.
 
-All of these come to an end, and all but planning never panic. That planning doesn't panic is only tested, and so is its preference for a model whose test serves several descendants. Plans are greedy, so a shorter one may exist.
+All of these come to an end, and all but planning never panic. That planning doesn't panic is only tested, and so is its preference for a model whose test serves several descendants, and then for the newer. Plans are greedy, so a shorter one may exist.
 
 The proofs stop at the database and at the reply. They don't show that the deciding code is given the right rows, or that its answer is what's saved and sent.
 
@@ -128,8 +136,8 @@ A request that would break one of these fails, and nothing is saved. The databas
 
 ### Only tested
 - **Loading, saving and the replies,** including approvals' histories, each `corrected_since_filing`, which of one model's reports covers a variant, and which of several changes is blamed. Generated histories, with two families, two requirements and both kinds of limit, are compared with a plain version of the spec (src/plain.tests). They also try the database's checks of corrections, revisions and failures.
-- **Filters.** Every list is tried with names that it doesn't know.
+- **Filters.** Every list is tried with names that it doesn't know, and so is `no_sample`. The generated histories also ask for plans with it.
 - **Roles and tokens.** Every route is tried as every role, and replies are searched for the tokens' hashes.
 - **Races and crashes,** in simulation, including a correction or a failure that's still being saved when a pass is filed. Two real servers also race approvals against withdrawals, corrections, revisions and failures. Long ones are tested beside streams of other writes.
 - **Very many reports.** The deciding code is given only each model's newest standing pass and its newest withdrawn one, and the same of its failures. The generated histories check that this changes no answer, and scripts withdraw, correct and revise under 50,000 and 80,000 reports. Another files failures among 50,000 passes and 50,000 failures. Those need `psql`.
-- **The quotas** on a family, a variant's changes, requirements, a rule and a report's lists, each at its edge. slow/largest.py times the costly routes at those limits, and slow/most_failures.py with failures on every model.
+- **The quotas** on a family, a variant's changes, requirements, a rule and a report's lists, each at its edge. slow/largest.py times the costly routes at those limits, slow/most_failures.py with failures on every model, and slow/no_samples.py a plan with up to 1,000 models in `no_sample`.
