@@ -109,21 +109,31 @@ A gap's `cause` goes by the nearest model in the variant's ancestry with a stand
 ## What's proved, and what's tested
 
 ### Proved
-These hold of the code that decides, for any family, rule and reports:
-- A variant is covered exactly when it or an ancestor has a pass that's neither withdrawn nor blocked by a standing failure, with no invalidating change since, and with every tolerance met between the tested model and this one. That comparison neither rounds nor overflows, and a number that neither model has counts as met. The report that's cited is on the nearest such model.
-- A model with a standing failure, and its descendants, are never covered by its ancestors' passes or its own older ones.
-- A gap is put down to a failure, or to what stops a pass, only if that's the newest standing report on the nearest model that has one.
-- The change that's blamed for a gap comes after every standing pass in the variant's ancestry, and the variant has it. The rule forbids it, or it took a number out of a tolerance that the variant is still outside. A gap has no change or failure to blame only if its ancestry has no standing report.
+These hold of the code that decides, for any family, rule and reports, taking one requirement at a time. The proofs don't show that this code is given the right rows and names, or that its answer is what's saved and sent. A report *stands* until it's withdrawn.
+
+**Coverage**
+- A variant is covered exactly when it has a *usable* pass. That's a standing pass, its own or an ancestor's, that no failure blocks, with no invalidating change since, and with every tolerance met. The one that's cited is on the nearest such model.
+- Drift is measured from the tested model, with no rounding or overflow. A number that neither model has counts as within tolerance.
+- While a model's failure stands, its older passes and its ancestors' passes cover neither it nor its descendants.
+- A borrowed pass is doubted exactly when a descendant of the tested model has a standing failure, and could otherwise have borrowed that pass. The newest such failure is named. A variant's own pass is never doubted.
+- `corrected_since_filing` starts from the right changes: the tested model's latest, its own or inherited, to each feature that the rule names. Picking out those that came after the filing is only tested.
+
+**Gaps**
+- A gap's cause names the newest standing report on the nearest model in the ancestry that has one. It's `no_report` only if there's none.
+- A change that's blamed lies between that report's model and the variant. Either the rule forbids it, or it took a number out of a tolerance that the variant is still outside.
 - A gap names a withdrawn report exactly when one would have covered it, and names only such a report.
-- An approval that's rechecked keeps its report exactly when that's still usable, is only moved to a usable one, and is reopened exactly when there's none. A new failure leaves a pass usable for all but that model and its descendants, and withdrawing one leaves every usable pass so.
-- A borrowed pass is doubted exactly when it would carry to a descendant of the tested model that has a standing failure, and by the newest such failure. A variant's own pass is never doubted.
-- The changes that are considered for `corrected_since_filing` are exactly the tested model's latest, its own or inherited, to the features that the rule names. Each number that drift is measured from comes from one of them. Picking out those that came after the filing is only tested.
-- A test plan lists every gap that was asked about under exactly one test, whose pass would carry to it and not be blocked, and lists nothing that's covered. Each test closes a gap that no other in the plan would, and passing them all leaves no gap. That holds whichever models have no sample.
-- A model with no sample is suggested only if it closes a gap that no model with a sample could, and that no other test in the plan would.
 
-All of these come to an end, and all but planning never panic. That planning doesn't panic is only tested, and so is its preference for a model whose test serves several descendants, and then for the newer. Plans are greedy, so a shorter one may exist.
+**Approvals**
+- An approval that's rechecked keeps its report if that's still usable. Otherwise it moves to a usable one, or is reopened if there's none. That each write rechecks all the approvals that it should isn't proved. The database checks that, as the next section says.
+- A new failure takes usable passes away only from that model and its descendants. Withdrawing it takes none away for that requirement, though the same report's passes of other requirements go with it.
 
-The proofs stop at the database and at the reply. They don't show that the deciding code is given the right rows, or that its answer is what's saved and sent.
+**Plans**
+- A plan lists every gap that was asked about under exactly one test, which would close it. It lists nothing that's covered.
+- Passing all of its tests leaves no gap. **That includes any test of a model with no sample,** so the tests that you can run may not be enough.
+- No test can simply be dropped, since each closes a gap that no other in the plan would. A different plan may still need fewer tests.
+- A model with no sample is suggested only if it closes some gap that no model with a sample could, and that no other test in the plan would. Its `closes` may also have gaps that a model with a sample could close, and the plan offers no substitute for those.
+
+The deciding code always comes to an end, but no limit on its time is proved: a plan for a family of 1,000 can run out of CPU time, and get 500 (see REVIEWS.md). Apart from planning, it never panics. That planning doesn't panic is only tested, and so is its preference for a model whose test serves several, and then for the newer.
 
 ### Checked by the database at each commit
 - No approval rests on a withdrawn report, or on one that didn't pass its requirement.
