@@ -363,3 +363,39 @@ test "long rechecks get through one after another, and so does every write and r
     )
   })
 }
+
+// ## What can't wait for a recheck
+
+// A few seconds into a long write, runs `meanwhile`, which has to finish first. Returns both
+// answers.
+fn during<A: Owned>(
+  long_write: concurrent fn() -> Reply,
+  meanwhile: concurrent fn() -> A,
+) -> (Reply, A) {
+  set_peer("sql", :slow(200ms))
+  ((reply, saved_at), (answer, answered_at)) = tasks.all(
+    () => (long_write(), Clock.now()),
+    () => {
+      _ = tasks.sleep(5s)
+      (meanwhile(), Clock.now())
+    },
+  )
+
+  expect answered_at < saved_at
+  (reply, answer)
+}
+
+test "a token is ended while its account has a long correction under way" {
+  with_base_model((eve, _) => {
+    add_many_approvals()
+    (correction, _) = during(
+      () => try_to_correct(eve.with_timeout(1h), "A", mass("1")),
+      () => {
+        expect scene.admin().with_timeout(20s).delete("/accounts/eve/token").end is :status(204)
+        expect eve.get("/variants/A").status() == 401
+      },
+    )
+
+    expect correction.status() == 201
+  })
+}
