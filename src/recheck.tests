@@ -399,3 +399,32 @@ test "a token is ended while its account has a long correction under way" {
     expect correction.status() == 201
   })
 }
+
+// Each kind leaves its author's name on some row, and so holds that account until it commits.
+test "a token is ended or replaced within 20 s, whichever recheck its account has under way" {
+  set_time_limit(5m)
+  (kind, is_replaced) = (each(Recheck.all), each(false, true))
+  with_base_model((engineer, staff) => {
+    (eve, cam) = (engineer.with_timeout(1h), staff.with_timeout(1h))
+    (name, author) = if kind == :correction { ("eve", eve) } else { ("cam", cam) }
+    (admin, path) = (scene.admin().with_timeout(20s), "/accounts/{name}/token")
+    add_many_approvals()
+
+    (recheck, _) = during(
+      () => kind.send(eve, cam, 1),
+      () => {
+        if is_replaced {
+          reply = admin.post(path, "")
+          expect reply.end is :status(201)
+          expect scene.with_token(name, reply.text_at("token")).get("/variants/A").status() == 200
+        } else {
+          expect admin.delete(path).end is :status(204)
+        }
+
+        expect author.get("/variants/A").status() == 401
+      },
+    )
+
+    expect recheck.status() == if kind == :withdrawal { 200 } else { 201 }
+  })
+}
