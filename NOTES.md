@@ -18,6 +18,7 @@
 12. Filing a failure changes only approvals for the failed requirement, on that model and its descendants, and reopens exactly those with no other valid evidence.
 13. Nobody is told to pay for a test that the rest of the plan makes needless.
 14. A plan suggests a `no_sample` model only if it's needed for a gap that no model with a sample could close.
+15. However long a recheck takes, a token can be ended or replaced within 20 s, whatever its account has under way.
 
 ## Other rules
 - For now, every requirement applies to every device.

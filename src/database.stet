@@ -220,5 +220,15 @@ pub Migrations is db.Schema {
 
     // No approval is left on a pass that a new failure blocks.
     db.step("failure_blocks_no_approval", cut_off.check_failures),
+
+    // A write that names an account locks that row's keys until it commits, and Postgres counts
+    // any column with a plain unique index as one. It doesn't if the index is partial.
+    db.step(
+      "token_hash_is_not_a_key",
+      """
+        create unique index account_by_token on account (token_hash) where token_hash is not null;
+        alter table account drop constraint account_token_hash_key
+        """,
+    ),
   ]
 }
