@@ -428,3 +428,33 @@ test "a token is ended or replaced within 20 s, whichever recheck its account ha
     expect recheck.status() == if kind == :withdrawal { 200 } else { 201 }
   })
 }
+
+test "approvals that wait for a long recheck hold up no read, and no ending of a token" {
+  callers = each(13, 50)
+  with_base_model((eve, staff) => {
+    cam = staff.with_timeout(1h)
+    _ = scene.hire("ann", :engineer)
+    design(eve, "Z", none)
+    add_many_approvals()
+
+    _ = tasks.all(
+      () => tasks.map_index(callers, _ => {
+        _ = tasks.sleep(7s)
+        expect try_to_approve(cam, "A", "T0").text_at("code") == "already_approved"
+      }),
+      () => during(
+        () => withdraw(cam, "R1"),
+        () => {
+          _ = tasks.sleep(5s)
+          for path in ["/variants/Z", "/variants/Z/coverage?requirement=drop", "/reports"] {
+            expect eve.with_timeout(10s).get(path).end is :status(200)
+          }
+
+          expect scene.admin().with_timeout(20s).delete("/accounts/ann/token").end is :status(204)
+        },
+      ),
+    )
+
+    expect cam.get("/reports/R1").text_at("withdrawn_by") == "cam"
+  })
+}

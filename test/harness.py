@@ -5,16 +5,17 @@ ADMIN_TOKEN = secrets.token_hex(16)
 PORT = int(os.environ["PORT"])
 
 
-def call(token, path, body=None, port=PORT):
-    """Sends a POST if there's a body, or else a GET. Returns the status and the reply's JSON."""
+def call(token, path, body=None, port=PORT, method=None):
+    """By default, sends a POST if there's a body, or else a GET. Returns the status and any JSON."""
     request = urllib.request.Request(
         f"http://127.0.0.1:{port}{path}",
         data=None if body is None else json.dumps(body).encode(),
         headers={"authorization": f"Bearer {token}", "content-type": "application/json"},
+        method=method,
     )
     try:
         with urllib.request.urlopen(request, timeout=600) as reply:
-            return reply.status, json.load(reply)
+            return reply.status, json.loads(reply.read() or "null")
     except urllib.error.HTTPError as refusal:
         return refusal.code, json.load(refusal)
 
