@@ -458,3 +458,51 @@ test "approvals that wait for a long recheck hold up no read, and no ending of a
     expect cam.get("/reports/R1").text_at("withdrawn_by") == "cam"
   })
 }
+
+// There are more of each kind than the server has connections. Some wait for the recheck's locks,
+// and some for the pause in which it runs alone.
+test "whichever writes wait for whichever recheck, reads are answered and tokens are ended"
+    with Progress = Flag {} {
+  set_time_limit(5m)
+  kind = each(Recheck.all)
+  with_base_model((engineer, staff) => {
+    (eve, cam) = (engineer.with_timeout(1h), staff.with_timeout(1h))
+    _ = scene.hire("ann", :engineer)
+    add_many_approvals()
+    set_peer("sql", :slow(200ms))
+
+    _ = tasks.all(
+      () => {
+        _ = tasks.all(
+          () => {
+            // Its repeats wait for it. But a repeated correction would be another long recheck.
+            repeats = if kind == :correction { 0 } else { 17 }
+            statuses = tasks.map_index(1 + repeats, _ => kind.send(eve, cam, 1).status())
+            expect statuses.min() == if kind == :withdrawal { 200 } else { 201 }
+            expect statuses.count(status => status == 409) == repeats
+          },
+          () => tasks.map_index(17, _ => {
+            _ = tasks.sleep(10s)
+            expect try_to_approve(cam, "A", "T0").status() == 409
+          }),
+          () => tasks.map(OtherWrite.all, other => tasks.map_index(17, at => {
+            _ = tasks.sleep(6s)
+            expect other.send(eve, cam, at + 1).status() == 201
+          })),
+        )
+
+        Progress.finish()
+      },
+      () => until_done(_ => {
+        _ = tasks.map(["/variants/F1", "/variants/F1/test-plan?limit=1", "/reports"], path => {
+          expect eve.with_timeout(10s).get(path).end is :status(200)
+        })
+      }),
+      () => until_done(_ => {
+        _ = tasks.map_index(17, _ => {
+          expect scene.admin().with_timeout(20s).delete("/accounts/ann/token").end is :status(204)
+        })
+      }),
+    )
+  })
+}
