@@ -16,13 +16,16 @@ import ./load
 import ./names { Name }
 import ./requirements
 import ./variants { RecordedChange }
+import ./writes
 
 pub fn add_reads(edit router: http.Router<Text>) {
   router.query("GET /approvals", list_approvals)
   router.query("GET /approvals/:id", show_approval)
 }
 
-pub fn add_writes(edit router: http.Router<Text>) { router.change("POST /approvals", approve) }
+pub fn add_writes(edit router: http.Router<Text>) {
+  writes.add(edit router, "POST /approvals", approve)
+}
 
 type Status = approved | reopened
 Status is Row

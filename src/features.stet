@@ -8,10 +8,13 @@ import server/owned { Wanted }
 import server/verbs { Verbs }
 import ./access { Compliance, Reader }
 import ./names { Name }
+import ./writes
 
 pub fn add_reads(edit router: http.Router<Text>) { router.read("GET /features", list_features) }
 
-pub fn add_writes(edit router: http.Router<Text>) { router.change("POST /features", add_feature) }
+pub fn add_writes(edit router: http.Router<Text>) {
+  writes.add(edit router, "POST /features", add_feature)
+}
 
 type Unit = Text where not it.is_blank() and it.char_count() <= 20
 

@@ -8,6 +8,7 @@ import system
 import server/config
 import server/db { Db, Tx }
 import server/http
+import server/slots { Slots }
 import ./access { Role }
 import ./accounts
 import ./approvals
@@ -18,20 +19,18 @@ import ./reports
 import ./requirements
 import ./test_plans
 import ./variants
-import ./recheck
+import ./writes
 
 fn add_routes(edit router: http.Router<Text>) {
   // Everything that's added has a unique key, so a repeated request can't add it twice.
   router.ignore_idempotency_keys()
 
   add_reads(edit router)
-  router.with(recheck.write_options, group => {
-    features.add_writes(edit group)
-    variants.add_writes(edit group)
-    requirements.add_writes(edit group)
-    reports.add_writes(edit group)
-    approvals.add_writes(edit group)
-  })
+  features.add_writes(edit router)
+  variants.add_writes(edit router)
+  requirements.add_writes(edit router)
+  reports.add_writes(edit router)
+  approvals.add_writes(edit router)
 
   // A recheck reads no accounts, so ending a leaked token needn't wait for all of one.
   accounts.add_routes(edit router)
@@ -65,25 +64,28 @@ pub fn main() {
 
   // Check the settings first, since a migration can't be undone.
   http_config.validate(host)
+  share = writes.Share.from_settings()
 
   // Transactions behave as if they ran one at a time, across all copies of the server. So what a
   // handler has checked is still true when it commits.
   var opened = db.open_from_settings(db.all_serializable())
-  opened.max_write_pause = recheck.max_time_alone
+  opened.max_write_pause = writes.max_time_alone
   opened.migrate<database.Migrations>()
 
   // Up to four cores serve requests. They share what's created above, and the database's
   // connections. Each has its own copy of anything that's created inside this call.
-  cores.each(config.core_count(port), _ => {
-    with Db = opened {
-      http.serve(
-        host,
-        port,
-        http_config,
-        request => access.sign_in(request, admin_token),
-        http.json_errors,
-        add_routes,
-      )
-    }
-  })
+  with Slots = slots.SlotTable.new(), settings.Given = settings.give(share) {
+    cores.each(config.core_count(port), _ => {
+      with Db = opened {
+        http.serve(
+          host,
+          port,
+          http_config,
+          request => access.sign_in(request, admin_token),
+          http.json_errors,
+          add_routes,
+        )
+      }
+    })
+  }
 }

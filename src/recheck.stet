@@ -3,25 +3,12 @@
 import json { Json }
 import sql { Row }
 import server/db { Tx }
-import server/http
 import ./access
 import ./carry { Reach }
 import ./evidence { Report }
 import ./family { Family, Model }
 import ./load
 import ./requirements { Requirement }
-
-// A long recheck loses every conflict with a short write, so the library pauses the other writes
-// and runs it alone. Reopening every approval of the largest family takes about a minute.
-pub const max_time_alone: Duration = 2m
-
-// For every write to what a recheck reads. One waits for only half of its time, and would then go
-// ahead and defeat the recheck. And writes are paused for a fifth of the time at most, so a recheck
-// may have to wait four times as long as the one before it ran.
-//
-// A transaction can't yield, so `cpu` has to cover all of one requirement's approvals in a family.
-// With a report on every model of the largest, they need nearly all of the usual 250 ms.
-pub const write_options: http.Options = http.Options { time_limit: max_time_alone * 10, cpu: 2s }
 
 // Who caused a recheck and how, for the approvals' histories.
 pub data Trigger { by: Text, reason: Text }

@@ -13,6 +13,7 @@ import ./names { Name, Note }
 import ./recheck { Affected, Trigger }
 import ./requirements
 import ./variants
+import ./writes
 
 pub fn add_reads(edit router: http.Router<Text>) {
   router.query("GET /reports", list_reports)
@@ -20,8 +21,8 @@ pub fn add_reads(edit router: http.Router<Text>) {
 }
 
 pub fn add_writes(edit router: http.Router<Text>) {
-  router.change("POST /reports", file_report)
-  router.change("POST /reports/:name/withdrawal", withdraw_report)
+  writes.add(edit router, "POST /reports", file_report)
+  writes.add(edit router, "POST /reports/:name/withdrawal", withdraw_report)
 }
 
 data FiledReport is Json, Row {

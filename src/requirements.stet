@@ -12,6 +12,7 @@ import ./carry { Rule }
 import ./features
 import ./names { Name, Note }
 import ./recheck { Affected, Trigger }
+import ./writes
 
 pub fn add_reads(edit router: http.Router<Text>) {
   router.read("GET /requirements", list_requirements)
@@ -20,8 +21,8 @@ pub fn add_reads(edit router: http.Router<Text>) {
 }
 
 pub fn add_writes(edit router: http.Router<Text>) {
-  router.change("POST /requirements", add_requirement)
-  router.change("POST /requirements/:name/revisions", revise)
+  writes.add(edit router, "POST /requirements", add_requirement)
+  writes.add(edit router, "POST /requirements/:name/revisions", revise)
 }
 
 // A variant's coverage lists them all in one reply.

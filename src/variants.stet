@@ -15,6 +15,7 @@ import ./features
 import ./names { Name, Note }
 import ./recheck { Affected, Trigger }
 import ./requirements { Selection }
+import ./writes
 
 pub fn add_reads(edit router: http.Router<Text>) {
   router.query("GET /variants", list_variants)
@@ -22,8 +23,8 @@ pub fn add_reads(edit router: http.Router<Text>) {
 }
 
 pub fn add_writes(edit router: http.Router<Text>) {
-  router.change("POST /variants", add_variant)
-  router.change("POST /variants/:name/corrections", correct)
+  writes.add(edit router, "POST /variants", add_variant)
+  writes.add(edit router, "POST /variants/:name/corrections", correct)
 }
 
 // A whole family is loaded to assess any of its variants.
