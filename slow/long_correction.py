@@ -65,3 +65,26 @@ with server(), ThreadPoolExecutor(51) as pool:
 
         assert len(correction.result()["approvals"]["reopened"]) == 499_500
         assert [reply.result()[0] for reply in approvals] == [409] * callers
+
+    # An approver defeats this correction's first try, so it's run again with other writes paused.
+    eve, names = hire("eve", "engineer"), [f"idle{at}" for at in range(20)]
+    for name in names:
+        hire(name, "engineer")
+    add_large_family(eve, cam, "P")
+    ok(cam, "/reports", {"name": "retest", "variant": "P1", "requirements": TESTS[:1]})
+    sql(f"update approval set report = null where requirement = '{TESTS[0]}' and variant like 'P%'")
+    correction = pool.submit(ok, eve, "/variants/P1/corrections", {"changes": [{"feature": "case"}]})
+
+    def keep_approving():
+        for at in range(1, 1000):
+            if correction.done():
+                break
+            ok(cam, "/approvals", {"variant": f"P{at}", "requirement": TESTS[0]})
+            time.sleep(1)
+
+    approver = pool.submit(keep_approving)
+    while not correction.done():
+        time.sleep(10)
+        list(pool.map(lambda name: within(20, 201, ADMIN_TOKEN, f"/accounts/{name}/token", "POST"), names))
+    approver.result()
+    assert len(correction.result()["approvals"]["reopened"]) == 499 * 999

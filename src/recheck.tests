@@ -506,3 +506,30 @@ test "whichever writes wait for whichever recheck, reads are answered and tokens
     )
   })
 }
+
+test "tokens that are ended together don't wait for a recheck that's running alone"
+    with Progress = Flag {} {
+  with_base_model((engineer, staff) => {
+    (eve, cam) = (engineer.with_timeout(1h), staff.with_timeout(1h))
+    for at in 0..6 { _ = scene.hire("a{at}", :engineer) }
+    add_many_approvals()
+    set_peer("sql", :slow(200ms))
+
+    _ = tasks.all(
+      () => {
+        expect withdraw(cam, "R1").status() == 200
+        Progress.finish()
+      },
+      // These make it lose, until the other writes are paused.
+      () => tasks.map(
+        OtherWrite.all.filter(other => other != :token),
+        other => until_done(round => { expect other.send(eve, cam, round).status() == 201 }),
+      ),
+      () => until_done(_ => {
+        _ = tasks.map_index(6, at => {
+          expect scene.admin().with_timeout(10s).delete("/accounts/a{at}/token").end is :status(204)
+        })
+      }),
+    )
+  })
+}
