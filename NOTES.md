@@ -18,7 +18,7 @@
 12. Filing a failure changes only approvals for the failed requirement, on that model and its descendants, and reopens exactly those with no other valid evidence.
 13. Nobody is told to pay for a test that the rest of the plan makes needless.
 14. A plan suggests a `no_sample` model only if it's needed for a gap that no model with a sample could close.
-15. However long a recheck takes, a token can be ended or replaced within 20 s, whatever its account has under way.
+15. However long a recheck takes, and whatever waits behind it, reads don't wait, and a token can be ended or replaced within 20 s, whatever its account has under way.
 
 ## Other rules
 - For now, every requirement applies to every device.
@@ -38,9 +38,10 @@
 - A correction describes the device that was really tested. So a tested model that's corrected keeps its reports, and its descendants' drift is measured from the corrected value.
 - `corrected_since_filing` takes each feature that the rule in force names, and the tested model's latest change to it: its own, or else the one that it inherits. It lists those recorded after the report was filed, even if they restate a value, each once and in the order recorded. A reopened approval's is empty.
 - A correction that was still being saved when a report was filed counts as coming after it, though its `recorded_at` may be earlier. For reports that were filed before the service had that list, only the two times are compared.
-- A large failure, withdrawal, revision or correction may pause all other writes, for up to 2 minutes, so that they can't keep it from finishing. Writes to accounts wait up to 15 s for that, and reads don't wait. Pauses take up a fifth of the time at most, so a second large one waits its turn.
+- A large failure, withdrawal, revision or correction may pause all other writes, for up to 2 minutes, so that they can't keep it from finishing. Reads and writes to accounts aren't paused. Pauses take up a fifth of the time at most, so a second large one waits its turn.
+- Each server works on seven writes at a time, not counting those to accounts, and the rest wait their turn for up to 20 minutes. So once six are waiting for a recheck's rows, even a write to another family waits for it.
 - An admin is trusted with the tokens that they issue.
-- A write that was under way when its token was ended may still be saved.
+- A write that was under way or waiting its turn when its token was ended may still be saved.
 - A repeated write gets 409, apart from a correction, which is recorded again, and a request about a token. The `idempotency-key` header is ignored.
 - A name has 1 to 64 ASCII letters, digits, `-`, `_` or `.`, and starts with a letter or digit. It has to be given exactly, and two names can't differ only in case.
 - A number has at most 9 digits before the point and 6 after. One that would need rounding is refused.

@@ -10,7 +10,7 @@ Engineers record each variant's parent and changes. Compliance staff say which c
     export ADMIN_TOKEN=$(openssl rand -hex 16)
     kit/bin/with-database tmp/main &
 
-That serves http://127.0.0.1:8080 on a development database, and needs Postgres 14 or later to be installed. To use your own database, set `DATABASE_URL` and run the program directly. It creates its tables, and several copies can share them. `HOST` and `PORT` say where it listens.
+That serves http://127.0.0.1:8080 on a development database, and needs Postgres 14 or later to be installed. To use your own database, set `DATABASE_URL` and run the program directly. It creates its tables, and several copies can share them. `HOST` and `PORT` say where it listens. Each copy has 16 database connections, or `SQL_POOL`, and writes get under half of them. With fewer than 4, reads wait for writes.
 
 A build from before failures were recorded would borrow past them. It won't start once this one has run, but stop any that's still serving before you file a failure.
 

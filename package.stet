@@ -9,3 +9,9 @@ limits src/main.stet
   only src/access may use server/tables
   only src/recheck may use src/access.approvals_to_recheck, src/access.events_of_recheck
   nobody may use db.unchecked
+
+  // Every write to the record is serializable, and leaves connections for reads.
+  only src/writes may use db.serializable
+  only src/writes, src/accounts may use verbs.Verbs.write
+  only src/accounts may use db.execute, db.execute_one, db.execute_all, db.must_change
+  nobody may use db.transaction, verbs.Verbs.change, verbs.Verbs.change_after, verbs.Verbs.change_then

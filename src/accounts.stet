@@ -1,9 +1,10 @@
-// Admins add accounts, and hand out their tokens.
+// Admins add accounts, and hand out their tokens. Each write is a lone statement at read committed,
+// so it isn't paused for a recheck, and can use the two connections that transactions can't.
 import error
 import json { Json }
 import sql { Row }
 import server/auth
-import server/db { Page, Tx }
+import server/db { Page }
 import server/http { Created }
 import server/owned { Wanted }
 import server/verbs { Verbs }
@@ -12,9 +13,9 @@ import ./names { Name }
 
 pub fn add_routes(edit router: http.Router<Text>) {
   router.read("GET /accounts", list_accounts)
-  router.change("POST /accounts", add_account)
-  router.change("POST /accounts/:name/token", replace_token)
-  router.change("DELETE /accounts/:name/token", end_token)
+  router.write("POST /accounts", add_account)
+  router.write("POST /accounts/:name/token", replace_token)
+  router.write("DELETE /accounts/:name/token", end_token)
 }
 
 data Account is Json, Row { name: Name, role: Role }
@@ -23,8 +24,8 @@ fn list_accounts(admin: Admin, paging: Wanted<100>) -> Page<Account> {
   db.page<Account>(access.accounts_for(admin), "name", paging.page())
 }
 
-fn add_account(admin: Admin, edit tx: Tx, new: Account) -> Created<Account> {
-  added = tx.execute_one<Account>("""
+fn add_account(admin: Admin, new: Account) -> Created<Account> {
+  added = db.execute_one<Account>("""
     insert into {access.accounts_for(admin)} (name, role) values ({new.name}, {new.role})
     on conflict do nothing returning name, role
     """)
@@ -32,19 +33,21 @@ fn add_account(admin: Admin, edit tx: Tx, new: Account) -> Created<Account> {
 }
 
 // The account's last token stops working.
-fn replace_token(admin: Admin, edit tx: Tx, name: Name) -> http.Response {
+fn replace_token(admin: Admin, name: Name) -> http.Response {
   require_stored_token(name)
   token = auth.new_token()
-  tx.must_change(
+  _ = db.must_change(
     "update {access.accounts_for(admin)} set token_hash = {token.hash} where name = {name}"
   )
   http.json_with_token(201, "token", token)
 }
 
 // The account itself stays, since the record names it.
-fn end_token(admin: Admin, edit tx: Tx, name: Name) {
+fn end_token(admin: Admin, name: Name) {
   require_stored_token(name)
-  tx.must_change("update {access.accounts_for(admin)} set token_hash = null where name = {name}")
+  _ = db.must_change(
+    "update {access.accounts_for(admin)} set token_hash = null where name = {name}"
+  )
 }
 
 // No request can end ADMIN_TOKEN, so none may seem to.

@@ -32,7 +32,7 @@ fn add_routes(edit router: http.Router<Text>) {
   reports.add_writes(edit router)
   approvals.add_writes(edit router)
 
-  // A recheck reads no accounts, so ending a leaked token needn't wait for all of one.
+  // A recheck reads no accounts, so ending a leaked token needn't wait for one.
   accounts.add_routes(edit router)
   router.health("/healthz", () => true)
 }
@@ -66,9 +66,8 @@ pub fn main() {
   http_config.validate(host)
   share = writes.Share.from_settings()
 
-  // Transactions behave as if they ran one at a time, across all copies of the server. So what a
-  // handler has checked is still true when it commits.
-  var opened = db.open_from_settings(db.all_serializable())
+  // This level is only for accounts. Every other write is serializable, by `writes.add`.
+  var opened = db.open_from_settings(db.all_read_committed())
   opened.max_write_pause = writes.max_time_alone
   opened.migrate<database.Migrations>()
 

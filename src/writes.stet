@@ -31,7 +31,8 @@ pub fn Share.from_settings() -> Share {
   Share { at_once: max((pool_size - 2) / 2, 1) }
 }
 
-// The handler is one transaction.
+// The handler is one transaction. These behave as if they ran one at a time, across all copies of
+// the server, so what a handler has checked is still true when it commits.
 pub inline fn add<W: verbs.Caller<Text>, A: Copy + record of Input, R: Reply + Owned>(
   edit router: http.Router<Text>,
   route: verbs.Route<http.Writes, Text, W, A, R>,
@@ -41,7 +42,7 @@ pub inline fn add<W: verbs.Caller<Text>, A: Copy + record of Input, R: Reply + O
 
   router.with(options, group => group.write(route, (caller, ..inputs) => {
     slots.run_when_free("writes", () => settings.Given<Share>.get().at_once, forever, () => {
-      db.transaction(tx => handler(caller, edit tx, ..copy inputs))
+      db.serializable(tx => handler(caller, edit tx, ..copy inputs))
     }) else fail error.unavailable()
   }))
 }
