@@ -1,6 +1,6 @@
 // What a list answers when it's asked for just the rows with some name.
 import keys { KeyChecks }
-import server/scenarios { TestClient }
+import server/scenarios { Reply, TestClient, anonymous }
 import ./scene { design, file, file_failure, server_keys, sign_off, with_base_model, with_team }
 
 with scenarios
@@ -71,5 +71,68 @@ test "no filter of any list gives an empty one for a name that it doesn't know" 
         }
       }
     }
+  })
+}
+
+// ## Empty and misspelled filters
+
+// A's children B and C change only the color. P1 is on A, and A and B are approved.
+fn with_two_approvals(steps: fn(TestClient)) {
+  with_base_model((eve, cam) => {
+    for name in ["B", "C"] { design(eve, name, "A", `{"feature":"color"}`) }
+    file(cam, "P1", "A", ["drop"])
+    for name in ["A", "B"] { _ = sign_off(cam, name, "drop") }
+    steps(cam)
+  })
+}
+
+// Returns the `field` of a 400.
+fn refused_field(reply: Reply) -> Text? {
+  if reply.status() == 400 { reply.text_at("field") } else { none }
+}
+
+test "an empty filter is refused, but an empty `after` or a stray `?` or `&` isn't" {
+  with_two_approvals(cam => {
+    for (path, field) in [
+      ("/reports?failed=", "failed"),
+      ("/reports?failed", "failed"),
+      ("/reports?variant=", "variant"),
+      ("/approvals?variant=&status=approved", "variant"),
+      ("/approvals?variant=&variant=", "variant"),
+      ("/variants?family=", "family"),
+      ("/approvals?status=", "status"),
+    ] {
+      expect (path, refused_field(cam.get(path))) == (path, field)
+    }
+
+    for query in ["after=", "after", "&status=approved&", "", "&&", "st%61tus=approved"] {
+      expect cam.get("/approvals?{query}").int_at("items.size") == 2
+    }
+  })
+}
+
+test "a parameter that the route doesn't take is refused, and nothing is saved" {
+  with_two_approvals(cam => {
+    for (path, field) in [
+      ("/approvals?varient=C&status=approved", "varient"),
+      ("/approvals?requirement=drop", "requirement"),
+      ("/approvals?Variant=C", "Variant"),
+      ("/approvals??variant=C", "?variant"),
+      ("/approvals?=C", ""),
+      ("/variants/A/coverage?limit=1", "limit"),
+      ("/variants/A/test-plan?no_sample[]=A", "no_sample[]"),
+      ("/variants/A/test-plan?no_sample%5B%5D=A", "no_sample[]"),
+    ] {
+      expect (path, refused_field(cam.get(path))) == (path, field)
+      expect anonymous().get(path).status() == 401
+    }
+
+    dry_run = cam.post("/reports/P1/withdrawal?dry_run=true", `{"reason":"Bad calibration"}`)
+    expect refused_field(dry_run) == "dry_run"
+    expect not cam.get("/reports/P1").contains("Bad calibration")
+    expect cam.get("/approvals?status=approved").int_at("items.size") == 2
+
+    expect anonymous().get("/healthz?x=1").status() == 200
+    expect cam.get("/nothing?x=1").status() == 404
   })
 }
