@@ -1,6 +1,7 @@
 // What a list answers when it's asked for just the rows with some name.
 import keys { KeyChecks }
 import server/scenarios { Reply, TestClient, anonymous }
+import server/test_db
 import ./scene { design, file, file_failure, server_keys, sign_off, with_base_model, with_team }
 
 with scenarios
@@ -134,5 +135,54 @@ test "a parameter that the route doesn't take is refused, and nothing is saved" 
 
     expect anonymous().get("/healthz?x=1").status() == 200
     expect cam.get("/nothing?x=1").status() == 404
+  })
+}
+
+// This tries every route, including any that's added later, and needn't know which words it takes.
+// No parameter has a use for these values, so a reply that doesn't name the word has ignored it.
+test "no route ignores a parameter, whatever its name" {
+  set_time_limit(2m)
+  with_base_model((eve, cam) => {
+    file(cam, "R1", "A")
+    id = sign_off(cam, "A")
+    bodies = Map.of_pairs([
+      ("/accounts", `{"name":"ann","role":"admin"}`),
+      ("/reports/:name/withdrawal", `{"reason":"Bad calibration"}`),
+      ("/variants/:name/corrections", `{"changes":[{"feature":"radio"}]}`),
+    ])
+    before = test_db.read_rows()
+
+    for (method, route) in scenarios.served_routes() {
+      if route == "/healthz" { continue }
+
+      (client, name) = match route.split('/').get(1) else "" {
+        "accounts" => (scene.admin(), "eve")
+        "variants" => (eve, "A")
+        "reports" => (cam, "R1")
+        else => (cam, "emissions")
+      }
+
+      path = route.replace(":name", name).replace(":id", "{id}")
+      is_paged = method == "GET" and client.get(path).body.contains(`"items"`)
+      body = if method == "POST" { bodies.get(route) else "\{}" } else { "" }
+      for word in [
+        "variant", "family", "status", "failed", "requirement", "no_sample", "after", "limit",
+        "name", "id", "report", "dry_run",
+      ] {
+        for value in ["", "=", "=%20no"] {
+          sent = "{path}?{word}{value}"
+          reply = client.call(method, sent, body)
+          if is_paged and word == "after" and value != "=%20no" {
+            expect reply.status() == 200
+          } else {
+            expect (method, sent, refused_field(reply)) == (method, sent, word)
+          }
+        }
+      }
+
+      expect anonymous().call(method, "{path}?dry_run=true", body).status() == 401
+    }
+
+    expect test_db.read_rows() == before
   })
 }
