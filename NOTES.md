@@ -11,7 +11,7 @@
 5. Passing the suggested tests closes every gap that was asked about.
 6. Only engineers record designs, and only compliance staff decide on rules, reports and approvals. A token that has been ended or replaced signs nobody in.
 7. The record is never rewritten: who did what stays on file, and a withdrawn report stays withdrawn. An approval keeps its variant and requirement, and a feature its unit.
-8. A filter never answers with an empty list because it didn't know the name.
+8. A filter never answers with an empty list because it didn't know the name, and a misspelled or empty one never gets an unfiltered answer.
 9. The number of reports on file never keeps one from being withdrawn, or a failure from being filed, within the limit on a recheck's time that README.md gives. Neither passes nor failures have a quota.
 10. When evidence rests on a tested model's record that was corrected after filing, in a feature that the rule names, coverage and the approval say so.
 11. No coverage or approval rests on a pass that a standing failure blocks, even when requests race. A failure blocks its model's older passes and all of its ancestors' passes, for that model and its descendants. Only withdrawing it unblocks them.
@@ -42,6 +42,7 @@
 - Each server works on seven writes at a time, not counting those to accounts, and the rest wait their turn for up to 20 minutes. So once six are waiting for a recheck's rows, even a write to another family waits for it.
 - An admin is trusted with the tokens that they issue.
 - A write that was under way or waiting its turn when its token was ended may still be saved.
+- An unknown or empty query parameter gets its 400 after any 401, but it may come ahead of a 403 or a 404.
 - A repeated write gets 409, apart from a correction, which is recorded again, and a request about a token. The `idempotency-key` header is ignored.
 - A name has 1 to 64 ASCII letters, digits, `-`, `_` or `.`, and starts with a letter or digit. It has to be given exactly, and two names can't differ only in case.
 - A number has at most 9 digits before the point and 6 after. One that would need rounding is refused.

@@ -87,6 +87,8 @@ A `?` marks a field that may be left out.
 
 Any account can read, but only an admin can list accounts. `/healthz` needs no token. A page has up to 100 `items`, or `limit`. If it has a `next`, send that as `after` for more. A refusal has an `error`, and often a `code` or the `field` at fault. A filter gets 400 unless it has the exact name of a variant, a base model or a requirement, whichever it asks for.
 
+A query parameter that's empty, or that the route doesn't take, gets 400 with its name as the `field`, and nothing is saved. No write takes any. The exceptions are an empty `after`, which asks for the first page, and `/healthz`, which ignores its query.
+
 `no_sample` names a variant that you can't send to the lab, as in `?no_sample=L3&no_sample=L1`. The plan suggests other models in its place, for every requirement in the reply. As ever, it prefers one whose test serves several, and then the newer.
 - Only the named models lack a sample, and not their relatives. They still appear in `closes`, and their passes and failures count as usual.
 - **A named model is still suggested where no other could close a gap,** as when it has failed or has an invalidating change of its own. Its test comes after the others, and any that it makes needless are dropped. Nothing marks it, so look for your names among the `model`s.
@@ -146,7 +148,7 @@ A request that would break one of these fails, and nothing is saved. The databas
 
 ### Only tested
 - **Loading, saving and the replies,** including approvals' histories, each `corrected_since_filing`, which of one model's reports covers a variant, and which of several changes is blamed. Generated histories, with two families, two requirements and both kinds of limit, are compared with a plain version of the spec (src/plain.tests). They also try the database's checks of corrections, revisions and failures.
-- **Filters.** Every list is tried with names that it doesn't know, and so is `no_sample`. The generated histories also ask for plans with it.
+- **Filters.** Every list is tried with names that it doesn't know, and so is `no_sample`. Every route is tried with empty and unknown parameters. The generated histories also ask for plans with it.
 - **Roles and tokens.** Every route is tried as every role, and replies are searched for the tokens' hashes.
 - **Races and crashes,** in simulation, including a correction or a failure that's still being saved when a pass is filed. Two real servers also race approvals against withdrawals, corrections, revisions and failures. Long ones are tested beside streams of other writes.
 - **Very many reports.** The deciding code is given only each model's newest standing pass and its newest withdrawn one, and the same of its failures. The generated histories check that this changes no answer, and scripts withdraw, correct and revise under 50,000 and 80,000 reports. Another files failures among 50,000 passes and 50,000 failures. Those need `psql`.

@@ -109,6 +109,8 @@ test "an empty filter is refused, but an empty `after` or a stray `?` or `&` isn
     for query in ["after=", "after", "&status=approved&", "", "&&", "st%61tus=approved"] {
       expect cam.get("/approvals?{query}").int_at("items.size") == 2
     }
+
+    expect cam.call("HEAD", "/approvals?status=approved", "").status() == 200
   })
 }
 
@@ -119,7 +121,6 @@ test "a parameter that the route doesn't take is refused, and nothing is saved" 
       ("/approvals?requirement=drop", "requirement"),
       ("/approvals?Variant=C", "Variant"),
       ("/approvals??variant=C", "?variant"),
-      ("/approvals?=C", ""),
       ("/variants/A/coverage?limit=1", "limit"),
       ("/variants/A/test-plan?no_sample[]=A", "no_sample[]"),
       ("/variants/A/test-plan?no_sample%5B%5D=A", "no_sample[]"),
@@ -127,6 +128,8 @@ test "a parameter that the route doesn't take is refused, and nothing is saved" 
       expect (path, refused_field(cam.get(path))) == (path, field)
       expect anonymous().get(path).status() == 401
     }
+
+    expect cam.get("/approvals?=C").status() == 400  // It has no name to give.
 
     dry_run = cam.post("/reports/P1/withdrawal?dry_run=true", `{"reason":"Bad calibration"}`)
     expect refused_field(dry_run) == "dry_run"
@@ -172,12 +175,16 @@ test "no route ignores a parameter, whatever its name" {
         for value in ["", "=", "=%20no"] {
           sent = "{path}?{word}{value}"
           reply = client.call(method, sent, body)
-          if is_paged and word == "after" and value != "=%20no" {
-            expect reply.status() == 200
+          if is_paged and word == "after" {
+            expect reply.status() == if value == "=%20no" { 400 } else { 200 }
           } else {
             expect (method, sent, refused_field(reply)) == (method, sent, word)
           }
         }
+      }
+
+      if is_paged {
+        expect client.get("{path}?limit=1").int_at("items.size") == 1
       }
 
       expect anonymous().call(method, "{path}?dry_run=true", body).status() == 401

@@ -15,6 +15,7 @@ import ./approvals
 import ./coverage
 import ./database
 import ./features
+import ./queries
 import ./reports
 import ./requirements
 import ./test_plans
@@ -83,6 +84,7 @@ pub fn main() {
           request => access.sign_in(request, admin_token),
           http.json_errors,
           add_routes,
+          order: queries.Checked {},
         )
       }
     })
