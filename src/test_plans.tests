@@ -168,3 +168,23 @@ test "anything but a variant's exact name is refused" {
     }
   })
 }
+
+test "a model with no sample doesn't stand in for a test that can be run" {
+  scene.with_team((eve, cam) => {
+    expect cam.post("/features", `{"name":"case"}`).status() == 201
+    scene.define(cam, "drop", drop_rule)
+    design(eve, "G", none, mass("100"))
+    design(eve, "H", "G", `{"feature":"color"}`)
+    design(eve, "I", "H", `{"feature":"color"}`)
+
+    expect drop_plan(eve, "G") == "G closes G H I"
+    expect drop_plan(eve, "G", ["G"]) == "H closes H I, G closes G"
+    expect drop_plan(eve, "G", ["G", "H"]) == "I closes I, G closes G H"
+    expect drop_plan(eve, "G", ["G", "H", "I"]) == "G closes G H I"
+
+    file(cam, "P1", "G", ["drop"])
+    file_failure(cam, "F1", "H", "drop")
+    expect drop_plan(eve, "G") == "H closes H I"
+    expect drop_plan(eve, "G", ["H"]) == "I closes I, H closes H"
+  })
+}
