@@ -271,8 +271,8 @@ fn compare_gap(lab: Lab, requirement: Requirement, device: Int, gap: json.Node) 
 data PlannedTest is Json { model: Text, closes: List<Text> }
 
 // Each gap at or below `top` is listed once, under a test that closes it. Each test is the only one
-// to close some gap, and if its model has no sample, it lists one that no model with a sample
-// could.
+// to close some gap, and if its model has no sample, it lists only those that no model with a
+// sample could.
 fn Trial.compare_plan(self, top: Int, no_sample: List<Int> = []) {
   query = no_sample.map(device => "no_sample={device}").join("&")
   shown = @cam.get("/variants/{top}/test-plan?{query}")
@@ -293,7 +293,7 @@ fn Trial.compare_plan(self, top: Int, no_sample: List<Int> = []) {
 
       expect closers.all(found => found.has(planned)) and closers.any(found => found.size == 1)
       if no_sample.has(device_named(planned.model)) {
-        expect planned.closes.any(
+        expect planned.closes.all(
           gap => not @lab.can_close_without(requirement, no_sample, device_named(gap))
         )
       }

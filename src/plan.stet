@@ -71,6 +71,13 @@ pub fn suggest(
 
   claim lists_none_under_two(result)
 
+  // A test that can't be run lists only the gaps that no other could close.
+  claim every suggestion in result {
+    not no_sample.has(suggestion.model) or every model in suggestion.closes {
+      not could_close_without(reach, results.failures, no_sample, model)
+    }
+  }
+
   // Nobody pays for a test that could be left out: each closes a gap that no other would.
   claim every at, suggestion in result {
     any model in suggestion.closes { no_other_closes(reach, results.failures, result, at, model) }
@@ -158,17 +165,16 @@ pub fn suggest(
   suggestions
 }
 
-spec fn has_passed_all(results: Results, suggestions: [Suggestion]) -> Bool {
-  every suggestion in suggestions {
-    any pass in results.passes {
-      pass.tested == suggestion.model
-        and not pass.is_withdrawn
-        and every failure in results.failures { failure.filing_order < pass.filing_order }
-    }
+spec fn has_passed(results: Results, model: Model) -> Bool {
+  any pass in results.passes {
+    pass.tested == model
+      and not pass.is_withdrawn
+      and every failure in results.failures { failure.filing_order < pass.filing_order }
   }
 }
 
-// Once each suggested model has a new pass, none of the wanted models has a gap.
+// Once each suggested model has a new pass, none of the wanted models has a gap. Once just those
+// with a sample have, the only gaps left are those that no such test could close.
 pub proof fn following_a_plan_leaves_no_gap(
   reach: Reach,
   before: Results,
@@ -181,8 +187,19 @@ pub proof fn following_a_plan_leaves_no_gap(
   require after.failures == before.failures
 
   claim if suggest(reach, before, wanted, no_sample) returns suggestions {
-    if has_passed_all(after, suggestions) {
+    if every suggestion in suggestions { has_passed(after, suggestion.model) } {
       every model in wanted { is_covered(reach, after, model) }
+    }
+  }
+
+  claim if suggest(reach, before, wanted, no_sample) returns suggestions {
+    if every suggestion in suggestions {
+      no_sample.has(suggestion.model) or has_passed(after, suggestion.model)
+    } {
+      every model in wanted {
+        is_covered(reach, after, model)
+          or not could_close_without(reach, before.failures, no_sample, model)
+      }
     }
   }
 }
