@@ -1,14 +1,14 @@
 # Notes
 
 ## Open questions about the spec
-- What should a plan say of a gap that only a test of a `no_sample` model could close? That happens when, say, a model with no sample has failed, or has an invalidating change of its own. Leaving the model out would break rule 5, so for now the plan still suggests it, and nothing in the reply marks it. Should it be marked, or should such gaps be listed apart?
+None.
 
 ## Rules that must always hold
 1. A report counts only for the model that was tested and its descendants, and never past a change that invalidates it.
 2. Small steps can't hide a large change: drift is measured from the tested model, with nothing rounded.
 3. No approval stands without valid evidence. Withdrawing a report reopens every approval that has no other, and only those.
 4. Nobody is told to retest what a usable report covers, and a change that's blamed for a gap really is behind it.
-5. Passing the suggested tests closes every gap that was asked about.
+5. Passing the suggested tests closes every gap that was asked about. Passing just those of models with a sample closes every gap that such tests could close.
 6. Only engineers record designs, and only compliance staff decide on rules, reports and approvals. A token that has been ended or replaced signs nobody in.
 7. The record is never rewritten: who did what stays on file, and a withdrawn report stays withdrawn. An approval keeps its variant and requirement, and a feature its unit.
 8. A filter never answers with an empty list because it didn't know the name, and a misspelled or empty one never gets an unfiltered answer.
@@ -16,8 +16,8 @@
 10. When evidence rests on a tested model's record that was corrected after filing, in a feature that the rule names, coverage and the approval say so.
 11. No coverage or approval rests on a pass that a standing failure blocks, even when requests race. A failure blocks its model's older passes and all of its ancestors' passes, for that model and its descendants. Only withdrawing it unblocks them.
 12. Filing a failure changes only approvals for the failed requirement, on that model and its descendants, and reopens exactly those with no other valid evidence.
-13. Nobody is told to pay for a test that the rest of the plan makes needless.
-14. A plan suggests a `no_sample` model only if it's needed for a gap that no model with a sample could close.
+13. Nobody is told to pay for a needless test. No test with a sample is needless given the others with a sample, and no `no_sample` model's test is needless given the rest of the plan.
+14. A `no_sample` model's test comes after all of the others, and lists only gaps that no model with a sample could close.
 15. However long a recheck takes, and whatever waits behind it, reads don't wait, and a token can be ended or replaced within 20 s, whatever its account has under way.
 
 ## Other rules
@@ -32,7 +32,6 @@
 - Of several usable reports, the one on the nearest model is cited, and then the newest. An approval keeps its report for as long as that's usable.
 - A gap names one change: the latest invalidating one, or else the one that last crossed the rule's first broken tolerance. Of several withdrawn reports that would have covered it, it names the newest.
 - A plan may suggest an ancestor of the variant that was asked about, a model that's already covered, or one that has failed. A suggested test is taken to pass, and to be newer than all that's on file. A tie goes to the newer model, and each gap is listed under just one test.
-- A `no_sample` model that has to be suggested comes after the other tests, and lists only the gaps that they leave. Another test is dropped if that one makes it needless.
 - A reopened approval stays so until compliance staff approve it again, even if evidence returns. It keeps its id.
 - A correction can add a change or replace a value. It can't remove a change or give a variant another parent.
 - A correction describes the device that was really tested. So a tested model that's corrected keeps its reports, and its descendants' drift is measured from the corrected value.

@@ -91,7 +91,7 @@ A query parameter that's empty, or that the route doesn't take, gets 400 with it
 
 `no_sample` names a variant that you can't send to the lab, as in `?no_sample=L3&no_sample=L1`. The plan suggests other models in its place, for every requirement in the reply. As ever, it prefers one whose test serves several, and then the newer.
 - Only the named models lack a sample, and not their relatives. They still appear in `closes`, and their passes and failures count as usual.
-- **A named model is still suggested where no other could close a gap,** as when it has failed or has an invalidating change of its own. Its test comes after the others, and any that it makes needless are dropped. Nothing marks it, so look for your names among the `model`s.
+- **A named model is still suggested where no other could close a gap,** as when it has failed or has an invalidating change of its own. Its test comes after the others, and lists only those gaps, so the tests that you can run close all of the rest. Nothing marks it, so look for your names among the `model`s.
 - A variant of another family changes nothing, and a repeated name counts once. Anything but a variant's exact name gets 400 with the `field` `no_sample`.
 - The list isn't saved, so send it with each page. It has to fit in the 32 KB that any request has for its address and headers, which is about 1,500 names of 10 characters.
 
@@ -131,9 +131,9 @@ These hold of the code that decides, for any family, rule and reports, taking on
 
 **Plans**
 - A plan lists every gap that was asked about under exactly one test, which would close it. It lists nothing that's covered.
-- Passing all of its tests leaves no gap. **That includes any test of a model with no sample,** so the tests that you can run may not be enough.
-- No test can simply be dropped, since each closes a gap that no other in the plan would. A different plan may still need fewer tests.
-- A model with no sample is suggested only if it closes some gap that no model with a sample could, and that no other test in the plan would. Its `closes` may also have gaps that a model with a sample could close, and the plan offers no substitute for those.
+- Passing all of its tests leaves no gap. Passing just those of models with a sample closes every gap that such a model could close.
+- Each test with a sample closes a gap that no other test with a sample would. Each test with none closes a gap that no other test in the plan would. A different plan may still need fewer tests.
+- A test of a model with no sample comes after all of those with one, and lists only gaps that no model with a sample could close.
 
 The deciding code always comes to an end, but no limit on its time is proved: a plan for a family of 1,000 can run out of CPU time, and get 500 (see REVIEWS.md). Apart from planning, it never panics. That planning doesn't panic is only tested, and so is its preference for a model whose test serves several, and then for the newer.
 

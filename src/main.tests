@@ -271,8 +271,8 @@ fn compare_gap(lab: Lab, requirement: Requirement, device: Int, gap: json.Node) 
 data PlannedTest is Json { model: Text, closes: List<Text> }
 
 // Each gap at or below `top` is listed once, under a test that closes it. Each test is the only one
-// to close some gap, and if its model has no sample, it lists only those that no model with a
-// sample could.
+// to close some gap, where a model with a sample is only compared with others that have one. Those
+// with none come last, and list only the gaps that no model with a sample could close.
 fn Trial.compare_plan(self, top: Int, no_sample: List<Int> = []) {
   query = no_sample.map(device => "no_sample={device}").join("&")
   shown = @cam.get("/variants/{top}/test-plan?{query}")
@@ -284,9 +284,12 @@ fn Trial.compare_plan(self, top: Int, no_sample: List<Int> = []) {
     })
 
     expect tests.flat_map(planned => planned.closes.map(device_named)).sorted() == gaps
+    with_samples = tests.filter(planned => not no_sample.has(device_named(planned.model)))
+    expect tests[..with_samples.size] == with_samples
     for planned in tests {
+      rivals = if with_samples.has(planned) { with_samples } else { tests }
       closers = planned.closes.map(gap => {
-        tests.filter(
+        rivals.filter(
           other => @lab.would_close(requirement, device_named(other.model), device_named(gap))
         )
       })

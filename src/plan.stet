@@ -26,15 +26,24 @@ spec fn could_close_without(
   }
 }
 
+// A test that can't be run is no substitute for one that can.
+spec fn can_replace(no_sample: Set<Model>, other: Model, tested: Model) -> Bool {
+  no_sample.has(tested) or not no_sample.has(other)
+}
+
 spec fn no_other_closes(
   reach: Reach,
   failures: [Report],
+  no_sample: Set<Model>,
   suggestions: [Suggestion],
   at: Int,
   model: Int,
 ) -> Bool {
+  suggestion = suggestions.get(at) else return false
   every other_at, other in suggestions {
-    other_at == at or not would_close(reach, failures, other.model, model)
+    other_at == at
+      or not can_replace(no_sample, other.model, suggestion.model)
+      or not would_close(reach, failures, other.model, model)
   }
 }
 
@@ -78,91 +87,69 @@ pub fn suggest(
     }
   }
 
-  // Nobody pays for a test that could be left out: each closes a gap that no other would.
+  // And it comes after all of those that can.
   claim every at, suggestion in result {
-    any model in suggestion.closes { no_other_closes(reach, results.failures, result, at, model) }
+    no_sample.has(suggestion.model)
+      or every earlier in result[..at] { not no_sample.has(earlier.model) }
   }
 
-  // A model with no sample is suggested only for a gap that neither a model with a sample nor
-  // another of the plan's tests would close.
+  // Nobody pays for a test that could be left out: each closes a gap that no other would.
   claim every at, suggestion in result {
-    not no_sample.has(suggestion.model) or any model in suggestion.closes {
-      not could_close_without(reach, results.failures, no_sample, model)
-        and no_other_closes(reach, results.failures, result, at, model)
+    any model in suggestion.closes {
+      no_other_closes(reach, results.failures, no_sample, result, at, model)
     }
   }
 
   family_size = reach.family.variants.size
   gaps = gaps_among(reach, results, wanted)
-  last_resorts = choose_last_resorts(gaps, no_sample, family_size)
-  preferred = choose_greedily(leaving_out(gaps, no_sample), family_size)
-  prove every model in preferred { not no_sample.has(model) }
-  prove every gap in gaps {
-    is_stranded(gap, no_sample) or any model in preferred { gap.sources.has(model) }
+
+  // A stranded gap still gets a test, or passing the plan would leave it open.
+  stranded = gaps.filter(gap => gap.sources.all(source => no_sample.has(source)))
+  prove every gap in stranded {
+    not could_close_without(reach, results.failures, no_sample, gap.model)
   }
 
-  chosen = preferred + last_resorts
-  prove closes_all(gaps, chosen)
-  prove chosen.all_distinct(model => model)
-
-  // The last two steps search each gap's sources once for each test, so those are kept short.
-  ruled_out = no_sample.difference(Set.of(last_resorts))
-  prove every model in chosen { not ruled_out.has(model) }
-  spec all_gaps = gaps
-  narrowed = leaving_out(gaps, ruled_out)
-  prove every gap in all_gaps {
-    any left in narrowed { is_what_remains(left, gap, ruled_out) }
-  }
-
-  prove every left in narrowed {
+  others = leaving_out(gaps, no_sample)
+  prove every left in others {
     every source: Model {
       left.sources.has(source)
-        == (would_close(reach, results.failures, source, left.model) and not ruled_out.has(source))
+        == (would_close(reach, results.failures, source, left.model) and not no_sample.has(source))
     }
   }
 
-  kept = without_spares(narrowed, chosen)
-  prove every model in kept { chosen.has(model) }
-
-  // No preferred model closes a stranded gap, so each last resort keeps one to itself.
-  prove every gap in all_gaps {
-    not is_stranded(gap, no_sample)
-      or not could_close_without(reach, results.failures, no_sample, gap.model)
+  prove every left in others {
+    could_close_without(reach, results.failures, no_sample, left.model)
+  } by {
+    prove left.sources.has(left.sources[0])
   }
 
-  prove every model in kept {
-    not no_sample.has(model)
-      or any gap in all_gaps { is_stranded(gap, no_sample) and rests_on(gap, kept, model) }
-  }
-
-  prove every model in kept {
-    not no_sample.has(model) or any left in narrowed {
-      not could_close_without(reach, results.failures, no_sample, left.model)
-        and rests_on(left, kept, model)
+  preferred = cover(others, family_size)
+  last_resorts = cover(stranded, family_size)
+  prove every suggestion in preferred {
+    not no_sample.has(suggestion.model) and every model in suggestion.closes {
+      could_close_without(reach, results.failures, no_sample, model)
     }
   }
 
-  suggestions = share_out(narrowed, kept)
-
-  // A gap that rests on one model can only be listed under that one.
-  prove every at, suggestion in suggestions {
-    every left in narrowed {
-      if rests_on(left, kept, suggestion.model) {
-        suggestion.closes.has(left.model)
-          and no_other_closes(reach, results.failures, suggestions, at, left.model)
-      }
+  prove every suggestion in last_resorts {
+    no_sample.has(suggestion.model) and every model in suggestion.closes {
+      not could_close_without(reach, results.failures, no_sample, model)
     }
   }
 
-  prove every at, suggestion in suggestions {
-    not no_sample.has(suggestion.model) or any left in narrowed {
-      not could_close_without(reach, results.failures, no_sample, left.model)
-        and suggestion.closes.has(left.model)
-        and no_other_closes(reach, results.failures, suggestions, at, left.model)
+  prove every at, suggestion in preferred {
+    any model in suggestion.closes {
+      no_other_closes(reach, results.failures, no_sample, preferred, at, model)
     }
   }
 
-  suggestions
+  prove every at, suggestion in last_resorts {
+    any model in suggestion.closes {
+      no_other_closes(reach, results.failures, no_sample, last_resorts, at, model)
+    }
+  }
+
+  preferred + last_resorts
 }
 
 spec fn has_passed(results: Results, model: Model) -> Bool {
@@ -279,23 +266,37 @@ spec fn is_stranded(gap: Gap, no_sample: Set<Model>) -> Bool {
   every source in gap.sources { no_sample.has(source) }
 }
 
-// A stranded gap still gets a test, or passing the plan would leave it open. Spares go now, so that
-// none is kept later for a gap that a model with a sample could close.
-fn choose_last_resorts(gaps: [Gap], no_sample: Set<Model>, family_size: Size) -> List<Model> {
+// Returns tests that close all of these gaps, with none to spare.
+fn cover(gaps: [Gap], family_size: Size) -> List<Suggestion> {
   proved require every gap in gaps { not gap.sources.is_empty() }
+  proved require every gap in gaps {
+    every other in gaps {
+      if other.model == gap.model {
+        every source in gap.sources { other.sources.has(source) }
+      }
+    }
+  }
 
-  claim result.all_distinct(model => model)
+  claim lists_none_under_two(result)
   claim every gap in gaps {
-    not is_stranded(gap, no_sample) or any model in result { gap.sources.has(model) }
+    any suggestion in result { suggestion.closes.has(gap.model) }
   }
 
-  claim every model in result {
-    no_sample.has(model)
-      and any gap in gaps { is_stranded(gap, no_sample) and rests_on(gap, result, model) }
+  claim every suggestion in result {
+    every model in suggestion.closes {
+      any gap in gaps { gap.model == model and gap.sources.has(suggestion.model) }
+    }
   }
 
-  stranded = gaps.filter(gap => gap.sources.all(source => no_sample.has(source)))
-  without_spares(stranded, choose_greedily(stranded, family_size))
+  claim every at, suggestion in result {
+    any gap in gaps {
+      suggestion.closes.has(gap.model)
+        and gap.sources.has(suggestion.model)
+        and every other_at, other in result { other_at == at or not gap.sources.has(other.model) }
+    }
+  }
+
+  share_out(gaps, without_spares(gaps, choose_greedily(gaps, family_size)))
 }
 
 spec fn is_what_remains(left: Gap, gap: Gap, models: Set<Model>) -> Bool {

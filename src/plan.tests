@@ -87,8 +87,8 @@ test "a model with no sample is suggested if no other could close its gap" {
   expect plan_for(chain([:mass(100), :color]), no_sample: [0, 1]) == [(0, [0, 1])]
 }
 
-test "a substitute is dropped if a last resort makes it needless" {
-  expect plan_for(chain([:mass(100), :color, :color]), no_sample: [0]) == [(0, [0, 1, 2])]
+test "a substitute stays, though a last resort would close its gaps too" {
+  expect plan_for(chain([:mass(100), :color, :color]), no_sample: [0]) == [(1, [1, 2]), (0, [0])]
 }
 
 test "a last resort lists only the gaps that the other tests leave" {

@@ -124,11 +124,11 @@ test "failures and passes count as ever, whichever models have a sample" {
 test "a gap that only a model with no sample could close still gets its test" {
   with_two_families((eve, cam) => {
     expect drop_plan(eve, "A", ["B"]) == "C closes C D E, B closes B"
-    expect drop_plan(eve, "A", ["B", "C"]) == "E closes E, B closes B C D"
+    expect drop_plan(eve, "A", ["B", "C"]) == "E closes E, D closes D, B closes B C"
 
     file_failure(cam, "F1", "C", "drop")
     expect drop_plan(eve, "D", ["C"]) == "D closes D"
-    expect drop_plan(eve, "C", ["C"]) == "C closes C D E"
+    expect drop_plan(eve, "C", ["C"]) == "E closes E, D closes D, C closes C"
   })
 }
 
