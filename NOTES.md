@@ -19,6 +19,7 @@ None.
 13. Nobody is told to pay for a needless test. No test with a sample is needless given the others with a sample, and no `no_sample` model's test is needless given the rest of the plan.
 14. A `no_sample` model's test comes after all of the others, and lists only gaps that no model with a sample could close.
 15. However long a recheck takes, and whatever waits behind it, reads don't wait, and a token can be ended or replaced within 20 s, whatever its account has under way.
+16. A plan within the limits gets 200, though it may take longer when several people ask at once.
 
 ## Other rules
 - For now, every requirement applies to every device.

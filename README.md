@@ -89,6 +89,8 @@ Any account can read, but only an admin can list accounts. `/healthz` needs no t
 
 A query parameter that's empty, or that the route doesn't take, gets 400 with its name as the `field`, and nothing is saved. No write takes any. The exceptions are an empty `after`, which asks for the first page, and `/healthz`, which ignores its query.
 
+A page of plans for a family of 1,000 can take several seconds. A server works on four of those at once, and others wait their turn, for up to 20 minutes.
+
 `no_sample` names a variant that you can't send to the lab, as in `?no_sample=L3&no_sample=L1`. The plan suggests other models in its place, for every requirement in the reply. As ever, it prefers one whose test serves several, and then the newer.
 - Only the named models lack a sample, and not their relatives. They still appear in `closes`, and their passes and failures count as usual.
 - **A named model is still suggested where no other could close a gap,** as when it has failed or has an invalidating change of its own. Its test comes after the others, and lists only those gaps, so the tests that you can run close all of the rest. Nothing marks it, so look for your names among the `model`s.
@@ -135,7 +137,7 @@ These hold of the code that decides, for any family, rule and reports, taking on
 - Each test with a sample closes a gap that no other test with a sample would. Each test with none closes a gap that no other test in the plan would. A different plan may still need fewer tests.
 - A test of a model with no sample comes after all of those with one, and lists only gaps that no model with a sample could close.
 
-The deciding code always comes to an end, but no limit on its time is proved: a plan for a family of 1,000 can run out of CPU time, and get 500 (see REVIEWS.md). Apart from planning, it never panics. That planning doesn't panic is only tested, and so is its preference for a model whose test serves several, and then for the newer.
+The deciding code always comes to an end, but no limit on its time is proved. Apart from planning, it never panics. That planning doesn't panic is only tested, and so is its preference for a model whose test serves several, and then for the newer.
 
 ### Checked by the database at each commit
 - No approval rests on a withdrawn report, or on one that didn't pass its requirement.

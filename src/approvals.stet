@@ -20,7 +20,7 @@ import ./writes
 
 pub fn add_reads(edit router: http.Router<Text>) {
   router.query("GET /approvals", list_approvals)
-  router.query("GET /approvals/:id", show_approval)
+  router.with(load.read_options, group => group.query("GET /approvals/:id", show_approval))
 }
 
 pub fn add_writes(edit router: http.Router<Text>) {

@@ -15,11 +15,11 @@ import ./names { Name }
 import ./requirements { Selection }
 import ./variants { RecordedChange }
 
-// The largest reply lists 120 corrections for each of 500 requirements, in 200 MB of JSON.
-const options: http.Options = http.Options { memory: 1 << 30, cpu: 2s }
-
 pub fn add_reads(edit router: http.Router<Text>) {
-  router.with(options, group => group.query("GET /variants/:name/coverage", show_coverage))
+  router.with(
+    load.read_options,
+    group => group.query("GET /variants/:name/coverage", show_coverage),
+  )
 }
 
 data Coverage is Json { covered: List<Covered> = [], gaps: List<Gap> = [] }

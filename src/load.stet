@@ -1,10 +1,16 @@
 // Reads from the database what the rules work on.
 import sql { Row }
 import server/db { Tx }
+import server/http
 import ./access
 import ./drift { Amount }
 import ./evidence { Report, Results }
 import ./family { Change, Family, Model, Variant }
+
+// For every read that loads a family. A busy server lets only a few requests go past their CPU
+// limit, so this one is as long as a request usually has in all. The largest reply is a coverage
+// that lists 120 corrections for each of 500 requirements, in 200 MB of JSON.
+pub const read_options: http.Options = http.Options { memory: 1 << 30, cpu: 30s }
 
 data VariantRow is Row { name: Text, parent: Model? }
 data ChangeRow is Row { model: Model, id: Int, feature: Text, value: Amount? }

@@ -39,6 +39,17 @@ pub fn find(edit tx: Tx, name: Str) -> Place? {
   tx.one<Place>("select family, position from {access.variants()} where name = {name}")
 }
 
+pub data InFamily is Row { place: Place, family_size: Size }
+
+// A variant never moves, so its place needn't be read again in a later snapshot.
+pub fn find_in_family(name: Str) -> InFamily? {
+  db.one<InFamily>("""
+    select family, position,
+      (select count(*) from {access.variants()} kin where kin.family = variant.family) as family_size
+    from {access.variants()} where name = {name}
+    """)
+}
+
 // Finds a variant that a request's `field` names.
 pub fn named_in(edit tx: Tx, field: Str, name: Str) -> Place {
   find(edit tx, name) else fail unknown(field)
