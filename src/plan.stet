@@ -80,7 +80,7 @@ pub fn suggest(
 
   claim lists_none_under_two(result)
 
-  // A test that can't be run lists only the gaps that no other could close.
+  // A test that can't be run lists only the gaps that no model with a sample could close.
   claim every suggestion in result {
     not no_sample.has(suggestion.model) or every model in suggestion.closes {
       not could_close_without(reach, results.failures, no_sample, model)
@@ -93,7 +93,8 @@ pub fn suggest(
       or every earlier in result[..at] { not no_sample.has(earlier.model) }
   }
 
-  // Nobody pays for a test that could be left out: each closes a gap that no other would.
+  // Nobody pays for a test that could be left out: each closes a gap that no test that could
+  // replace it would.
   claim every at, suggestion in result {
     any model in suggestion.closes {
       no_other_closes(reach, results.failures, no_sample, result, at, model)
@@ -103,28 +104,17 @@ pub fn suggest(
   family_size = reach.family.variants.size
   gaps = gaps_among(reach, results, wanted)
 
-  // A stranded gap still gets a test, or passing the plan would leave it open.
+  // A gap that no model with a sample could close still gets a test, or the plan would leave it
+  // open.
   stranded = gaps.filter(gap => gap.sources.all(source => no_sample.has(source)))
   prove every gap in stranded {
     not could_close_without(reach, results.failures, no_sample, gap.model)
   }
 
-  others = leaving_out(gaps, no_sample)
-  prove every left in others {
-    every source: Model {
-      left.sources.has(source)
-        == (would_close(reach, results.failures, source, left.model) and not no_sample.has(source))
-    }
-  }
-
-  prove every left in others {
-    could_close_without(reach, results.failures, no_sample, left.model)
-  } by {
-    prove left.sources.has(left.sources[0])
-  }
-
-  preferred = cover(others, family_size)
+  preferred = cover(leaving_out(gaps, no_sample), family_size)
   last_resorts = cover(stranded, family_size)
+
+  // The two parts share no model and no gap, so a test that one part needs is needed in the whole.
   prove every suggestion in preferred {
     not no_sample.has(suggestion.model) and every model in suggestion.closes {
       could_close_without(reach, results.failures, no_sample, model)
