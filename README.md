@@ -10,7 +10,7 @@ Engineers record each variant's parent and changes. Compliance staff say which c
     export ADMIN_TOKEN=$(openssl rand -hex 16)
     kit/bin/with-database tmp/main &
 
-That serves http://127.0.0.1:8080 on a development database, and needs Postgres 14 or later to be installed. To use your own database, set `DATABASE_URL` and run the program directly. It creates its tables, and several copies can share them. `HOST` and `PORT` say where it listens. Each copy has 16 database connections, or `SQL_POOL`, and writes get under half of them. With fewer than 4, reads wait for writes.
+That serves http://127.0.0.1:8080 on a development database, and needs Postgres 14 or later to be installed. To use your own database, set `DATABASE_URL` and run the program directly. It creates its tables, and several copies can share them. `HOST` and `PORT` say where it listens. Each copy has 16 database connections, or `SQL_POOL`, and keeps over half of them for reads and accounts. With fewer than 4, reads may wait for writes.
 
 A build from before failures were recorded would borrow past them. It won't start once this one has run, but stop any that's still serving before you file a failure.
 
@@ -153,5 +153,7 @@ A request that would break one of these fails, and nothing is saved. The databas
 - **Filters.** Every list is tried with names that it doesn't know, and so is `no_sample`. Every route is tried with empty and unknown parameters. The generated histories also ask for plans with it.
 - **Roles and tokens.** Every route is tried as every role, and replies are searched for the tokens' hashes.
 - **Races and crashes,** in simulation, including a correction or a failure that's still being saved when a pass is filed. Two real servers also race approvals against withdrawals, corrections, revisions and failures. Long ones are tested beside streams of other writes.
+- **Waiting.** Reads are made and tokens are ended during each kind of long recheck, with crowds of other writes waiting for it. slow/long_correction.py does that under 500,000 approvals.
+- **Many readers.** Sixteen callers at once ask for a large family's plans, its coverage and an approval. slow/busy_plans.py does that for longer, with larger plans.
 - **Very many reports.** The deciding code is given only each model's newest standing pass and its newest withdrawn one, and the same of its failures. The generated histories check that this changes no answer, and scripts withdraw, correct and revise under 50,000 and 80,000 reports. Another files failures among 50,000 passes and 50,000 failures. Those need `psql`.
 - **The quotas** on a family, a variant's changes, requirements, a rule and a report's lists, each at its edge. slow/largest.py times the costly routes at those limits, slow/most_failures.py with failures on every model, and slow/no_samples.py a plan with up to 1,000 models in `no_sample`.
