@@ -38,7 +38,7 @@ None.
 - A correction describes the device that was really tested. So a tested model that's corrected keeps its reports, and its descendants' drift is measured from the corrected value.
 - `corrected_since_filing` takes each feature that the rule in force names, and the tested model's latest change to it: its own, or else the one that it inherits. It lists those recorded after the report was filed, even if they restate a value, each once and in the order recorded. A reopened approval's is empty.
 - A correction that was still being saved when a report was filed counts as coming after it, though its `recorded_at` may be earlier. For reports that were filed before the service had that list, only the two times are compared.
-- A large failure, withdrawal, revision or correction may pause all other writes, for up to 2 minutes, so that they can't keep it from finishing. Reads and writes to accounts aren't paused. Pauses take up a fifth of the time at most, so a second large one waits its turn.
+- A large failure, withdrawal, revision or correction may pause all other writes, for up to 2 minutes, so that they can't keep it from finishing. Writes to accounts aren't paused, and nor is any read. Pauses take up a fifth of the time at most, so a second large one waits its turn.
 - Each server works on seven writes at a time, not counting those to accounts, and the rest wait their turn for up to 20 minutes. So once six are waiting for a recheck's rows, even a write to another family waits for it.
 - An admin is trusted with the tokens that they issue.
 - A write that was under way or waiting its turn when its token was ended may still be saved.
