@@ -4,22 +4,17 @@
 None.
 
 ## Rules that must always hold
-1. A report counts only for the model that was tested and its descendants, and never past a change that invalidates it.
-2. Small steps can't hide a large change: drift is measured from the tested model, with nothing rounded.
-3. No approval stands without valid evidence. Withdrawing a report reopens every approval that has no other, and only those.
-4. Nobody is told to retest what a usable report covers, and a change that's blamed for a gap really is behind it.
-5. Passing the suggested tests closes every gap that was asked about. Passing just those of models with a sample closes every gap that such tests could close.
+1. A report counts only for the model that was tested and its descendants, and never past a change that invalidates it. Small steps can't hide a large change: drift is measured from the tested model, with nothing rounded.
+2. No coverage or approval rests on anything but a usable pass, even when requests race. A failure blocks its model's older passes and all of its ancestors' passes, for that model and its descendants, and only withdrawing it unblocks them. A withdrawal or a failure reopens exactly the approvals that it leaves with no usable pass, and a failure changes none but those for the failed requirement, on its model and that model's descendants.
+3. Nobody is told to retest what a usable pass covers, and a change that's blamed for a gap really is behind it.
+4. Passing a plan's tests closes every gap that was asked about, and none of them is needless. The tests of models with a sample come first. They close every gap that such tests could, and none is needless given the others with a sample. A `no_sample` model's test lists only the gaps that remain, and isn't needless given the rest of the plan.
+5. When evidence rests on a tested model's record that was corrected after filing, in a feature that the rule names, coverage and the approval say so.
 6. Only engineers record designs, and only compliance staff decide on rules, reports and approvals. A token that has been ended or replaced signs nobody in.
 7. The record is never rewritten: who did what stays on file, and a withdrawn report stays withdrawn. An approval keeps its variant and requirement, and a feature its unit.
 8. A filter never answers with an empty list because it didn't know the name, and a misspelled or empty one never gets an unfiltered answer.
 9. The number of reports on file never keeps one from being withdrawn, or a failure from being filed, within the limit on a recheck's time that README.md gives. Neither passes nor failures have a quota.
-10. When evidence rests on a tested model's record that was corrected after filing, in a feature that the rule names, coverage and the approval say so.
-11. No coverage or approval rests on a pass that a standing failure blocks, even when requests race. A failure blocks its model's older passes and all of its ancestors' passes, for that model and its descendants. Only withdrawing it unblocks them.
-12. Filing a failure changes only approvals for the failed requirement, on that model and its descendants, and reopens exactly those with no other valid evidence.
-13. Nobody is told to pay for a needless test. No test with a sample is needless given the others with a sample, and no `no_sample` model's test is needless given the rest of the plan.
-14. A `no_sample` model's test comes after all of the others, and lists only gaps that no model with a sample could close.
-15. However long a recheck takes, and whatever waits behind it, reads don't wait, and a token can be ended or replaced within 20 s, whatever its account has under way.
-16. A plan within the limits gets 200, though it may take longer when several people ask at once.
+10. However long a recheck takes, and whatever waits behind it, reads don't wait, and a token can be ended or replaced within 20 s, whatever its account has under way.
+11. A plan within the limits gets 200, though it may take longer when several people ask at once.
 
 ## Other rules
 - For now, every requirement applies to every device.
