@@ -26,7 +26,7 @@ test "a gap can't be approved" {
     design(eve, "B", "A", mass("106"))
     file(cam, "R1", "A")
     expect try_to_approve(cam, "B").text_at("code") == "not_covered"
-    expect try_to_approve(cam, "A", "drop").text_at("code") == "not_covered"
+    expect try_to_approve(cam, "A", "audit").text_at("code") == "not_covered"
     expect cam.get("/approvals").int_at("items.size") == 0
   })
 }

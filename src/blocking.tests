@@ -5,19 +5,16 @@ import sql
 import tasks
 import server/scenarios { TestClient, set_peer }
 import ./recheck { Affected }
-import ./scene { design, mass, server_keys, sign_off, try_to_approve, try_to_file, withdraw }
+import ./scene {
+  design, drop_rule, mass, server_keys, sign_off, try_to_approve, try_to_file, withdraw,
+}
 
 with scenarios
 with Keys, KeyChecks = server_keys()
 
-const drop_rule: Str =
-  `{"invalidated_by":["case"],"tolerances":[{"feature":"mass","limit":5,"kind":"percent"}]}`
-
 // A's children are B and S, and B's are C and D. All five are approved on A's report, P1.
 fn with_five_models(steps: fn(TestClient, TestClient)) {
-  scene.with_team((eve, cam) => {
-    expect cam.post("/features", `{"name":"case"}`).status() == 201
-    scene.define(cam, "drop", drop_rule)
+  scene.with_drop_test((eve, cam) => {
     scene.define(cam, "emc", `{"invalidated_by":["radio"],"tolerances":[]}`)
     design(eve, "A", none, mass("100"))
     design(eve, "B", "A", mass("104"))

@@ -3,26 +3,13 @@ import keys { KeyChecks }
 import tasks
 import server/scenarios { TestClient, set_peer }
 import ./drift { Amount }
-import ./scene { design, mass, server_keys, try_to_correct }
+import ./scene { design, mass, server_keys, try_to_correct, with_drop_test }
 
 with scenarios
 with Keys, KeyChecks = server_keys()
 
 const new_case: Str = `{"feature":"case"}`
 const new_color: Str = `{"feature":"color"}`
-
-// The one requirement is invalidated by the case, and lets the mass drift by 5 percent.
-fn with_drop_test(run: fn(TestClient, TestClient)) {
-  scene.with_team((eve, cam) => {
-    expect cam.post("/features", `{"name":"case"}`).status() == 201
-    scene.define(
-      cam,
-      "drop",
-      `{"invalidated_by":["case"],"tolerances":[{"feature":"mass","limit":5,"kind":"percent"}]}`,
-    )
-    run(eve, cam)
-  })
-}
 
 fn file(staff: TestClient, name: Str, variant: Str) { scene.file(staff, name, variant, ["drop"]) }
 

@@ -9,11 +9,11 @@ test "a variant borrows what it can, and is told the change behind its gap" {
   with_base_model((eve, cam) => {
     design(eve, "B", "A", `{"feature":"color"},{"feature":"radio","note":"New module"}`)
     design(eve, "C", "B", `{"feature":"color"}`)
-    file(cam, "R1", "A", ["drop", "emissions"])
+    file(cam, "R1", "A", ["audit", "emissions"])
 
     shown = eve.get("/variants/C/coverage")
     expect shown.json_at("covered")
-      == `[{"requirement":"drop","report":{"name":"R1","tested":"A"},"corrected_since_filing":[]}]`
+      == `[{"requirement":"audit","report":{"name":"R1","tested":"A"},"corrected_since_filing":[]}]`
     expect shown.int_at("gaps.size") == 1 and shown.text_at("gaps.0.requirement") == "emissions"
     expect shown.text_at("gaps.0.cause.kind") == "invalidated"
     expect shown.text_at("gaps.0.cause.change.variant") == "B"
@@ -74,10 +74,10 @@ test "a value that the tested model lacks is a gap with no drift to show" {
 test "a report is no evidence for another family or another requirement" {
   with_base_model((eve, cam) => {
     design(eve, "Z", none, mass("100"))
-    file(cam, "R1", "A", ["drop"])
+    file(cam, "R1", "A", ["audit"])
     file(cam, "R2", "Z", ["emissions"])
     expect eve.get("/variants/Z/coverage").json_at("gaps")
-      == `[{"requirement":"drop","cause":{"kind":"no_report"}}]`
+      == `[{"requirement":"audit","cause":{"kind":"no_report"}}]`
   })
 }
 
@@ -90,8 +90,8 @@ test "a gap names a withdrawn report only if that would have covered it" {
 
     // The radio cuts A off from B, and B is too light for D.
     for tested in ["A", "sibling", "child"] { file(cam, "R-{tested}", tested) }
-    file(cam, "R-drop", "D", ["drop"])
-    for name in ["A", "sibling", "child", "drop"] {
+    file(cam, "R-audit", "D", ["audit"])
+    for name in ["A", "sibling", "child", "audit"] {
       expect withdraw(cam, "R-{name}").status() == 200
     }
 
@@ -115,8 +115,8 @@ test "a gap names a withdrawn report only if that would have covered it" {
 test "asking about something unknown is an error, and never a clean result" {
   with_base_model((eve, _) => {
     expect eve.get("/variants/B/coverage").status() == 404
-    expect eve.get("/variants/A/coverage?requirement=drop&requirement=fire").status() == 400
-    expect eve.get("/variants/A/coverage?requirement=drop&requirement=drop").int_at("gaps.size")
+    expect eve.get("/variants/A/coverage?requirement=audit&requirement=fire").status() == 400
+    expect eve.get("/variants/A/coverage?requirement=audit&requirement=audit").int_at("gaps.size")
       == 1
   })
 }

@@ -58,9 +58,9 @@ test "the database judges an approval only by its own requirement's rule" {
   with_base_model((eve, cam) => {
     design(eve, "B", "A")
     design(eve, "C", "B")
-    file(cam, "RA", "A", ["drop", "emissions"])
+    file(cam, "RA", "A", ["audit", "emissions"])
     file(cam, "RB", "B")
-    for requirement in ["drop", "emissions"] { _ = sign_off(cam, "C", requirement) }
+    for requirement in ["audit", "emissions"] { _ = sign_off(cam, "C", requirement) }
     expect not refuses_correction("B", "radio") and refuses_correction("C", "radio")
   })
 }
@@ -115,8 +115,8 @@ test "a correction is checked even if it's dated with its variant" {
 test "the database refuses a failure just if it blocks an approval's report" {
   with_borrowed_approval(() => {
     for name in ["B", "C", "D"] {
-      expect scene.refuses_bare_failure("F-{name}", name, ["drop", "emissions"])
-      expect not scene.refuses_bare_failure("F-{name}", name, ["drop"])
+      expect scene.refuses_bare_failure("F-{name}", name, ["audit", "emissions"])
+      expect not scene.refuses_bare_failure("F-{name}", name, ["audit"])
     }
 
     for name in ["A", "E", "sibling"] {

@@ -30,8 +30,8 @@ test "the database refuses to rewrite the record" {
     expect refusal_of("update design_change set value = 1").contains("design_change_is_final")
     expect refusal_of("update revision set title = 'x'").contains("revision_is_final")
     expect refusal_of("update report set variant = 'B'").contains("report_is_final")
-    expect refusal_of("update pass set requirement = 'drop'").contains("pass_is_final")
-    expect refusal_of("update failure set requirement = 'drop'").contains("failure_is_final")
+    expect refusal_of("update pass set requirement = 'audit'").contains("pass_is_final")
+    expect refusal_of("update failure set requirement = 'audit'").contains("failure_is_final")
     expect refusal_of("update withdrawal set reason = 'x'").contains("withdrawal_is_final")
     expect refusal_of("update approval_event set revision = 2").contains("approval_event_is_final")
 
@@ -48,11 +48,11 @@ test "the database refuses to rewrite the record" {
 test "the database refuses to change what the record refers to" {
   with_base_model((eve, cam) => {
     design(eve, "B", "A")
-    file(cam, "R1", "A", ["drop", "emissions"])
+    file(cam, "R1", "A", ["audit", "emissions"])
     _ = sign_off(cam, "A")
 
     expect refusal_of("update approval set variant = 'B'").contains("approval_keeps_its_subject")
-    expect refusal_of("update approval set requirement = 'drop'")
+    expect refusal_of("update approval set requirement = 'audit'")
       .contains("approval_keeps_its_subject")
     expect refusal_of("update feature set unit = 'kg' where name = 'mass'")
       .contains("feature_is_final")
@@ -93,7 +93,7 @@ test "a report or an approval can't be deleted, even if nothing refers to it" {
       == accepted
     expect refusal_of("delete from report where name = 'R2'").contains("report_is_kept")
 
-    expect refusal_of("insert into approval (variant, requirement) values ('A', 'drop')")
+    expect refusal_of("insert into approval (variant, requirement) values ('A', 'audit')")
       == accepted
     expect refusal_of("delete from approval").contains("approval_is_kept")
   })

@@ -81,8 +81,8 @@ test "no filter of any list gives an empty one for a name that it doesn't know" 
 fn with_two_approvals(steps: fn(TestClient)) {
   with_base_model((eve, cam) => {
     for name in ["B", "C"] { design(eve, name, "A", `{"feature":"color"}`) }
-    file(cam, "P1", "A", ["drop"])
-    for name in ["A", "B"] { _ = sign_off(cam, name, "drop") }
+    file(cam, "P1", "A", ["audit"])
+    for name in ["A", "B"] { _ = sign_off(cam, name, "audit") }
     steps(cam)
   })
 }
@@ -118,7 +118,7 @@ test "a parameter that the route doesn't take is refused, and nothing is saved" 
   with_two_approvals(cam => {
     for (path, field) in [
       ("/approvals?varient=C&status=approved", "varient"),
-      ("/approvals?requirement=drop", "requirement"),
+      ("/approvals?requirement=audit", "requirement"),
       ("/approvals?Variant=C", "Variant"),
       ("/approvals??variant=C", "?variant"),
       ("/variants/A/coverage?limit=1", "limit"),

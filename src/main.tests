@@ -488,8 +488,8 @@ test "a stranger can read nothing" {
       "/variants/A/coverage",
       "/variants/A/test-plan",
       "/requirements",
-      "/requirements/drop",
-      "/requirements/drop/revisions",
+      "/requirements/audit",
+      "/requirements/audit/revisions",
       "/reports",
       "/reports/R1",
       "/approvals",

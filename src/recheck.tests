@@ -14,11 +14,11 @@ test "a withdrawal reopens just the approvals that have no other evidence" {
     design(eve, "B", "A", mass("104"))
     design(eve, "C", "B", mass("108"))
     file(cam, "RA", "A")
-    file(cam, "RB", "B", ["drop", "emissions"])
+    file(cam, "RB", "B", ["audit", "emissions"])
     (a, b, c) = (sign_off(cam, "A"), sign_off(cam, "B"), sign_off(cam, "C"))
-    dropped = sign_off(cam, "B", "drop")
+    audited = sign_off(cam, "B", "audit")
 
-    expect withdraw(cam, "RB").body == json.encode(Affected { moved: [b], reopened: [c, dropped] })
+    expect withdraw(cam, "RB").body == json.encode(Affected { moved: [b], reopened: [c, audited] })
     expect eve.get("/approvals/{a}").int_at("history.size") == 1
 
     moved = eve.get("/approvals/{b}")
@@ -121,7 +121,7 @@ test "a correction moves or reopens the approvals of every requirement that it a
     define(cam, "vibration", emissions_rule.replace(`"radio"`, ""))
     design(eve, "B", "A")
     design(eve, "C", "B")
-    all: List<Text> = ["drop", "emissions", "range", "vibration"]
+    all: List<Text> = ["audit", "emissions", "range", "vibration"]
     file(cam, "RA", "A", all)
     ids = all.map(requirement => sign_off(cam, "C", requirement))
     file(cam, "RB", "B")
@@ -357,7 +357,7 @@ test "long rechecks get through one after another, and so does every write and r
           expect other.send(eve, cam, round).status() == 201
         })),
         () => until_done(_ => {
-          expect eve.with_timeout(10s).get("/variants/A/coverage?requirement=drop").status() == 200
+          expect eve.with_timeout(10s).get("/variants/A/coverage?requirement=audit").status() == 200
         }),
       ),
     )
@@ -446,7 +446,7 @@ test "approvals that wait for a long recheck hold up no read, and no ending of a
         () => withdraw(cam, "R1"),
         () => {
           _ = tasks.sleep(5s)
-          for path in ["/variants/Z", "/variants/Z/coverage?requirement=drop", "/reports"] {
+          for path in ["/variants/Z", "/variants/Z/coverage?requirement=audit", "/reports"] {
             expect eve.with_timeout(10s).get(path).end is :status(200)
           }
 

@@ -7,11 +7,11 @@ with Keys, KeyChecks = server_keys()
 
 test "compliance staff file a report for several requirements" {
   with_base_model((eve, cam) => {
-    expect try_to_file(eve, "R1", "A", ["drop"]).status() == 403
-    file(cam, "R1", "A", ["emissions", "drop"])
-    expect try_to_file(cam, "r1", "A", ["drop"]).status() == 409
+    expect try_to_file(eve, "R1", "A", ["audit"]).status() == 403
+    file(cam, "R1", "A", ["emissions", "audit"])
+    expect try_to_file(cam, "r1", "A", ["audit"]).status() == 409
 
-    expect eve.get("/reports/R1").json_at("requirements") == `["drop","emissions"]`
+    expect eve.get("/reports/R1").json_at("requirements") == `["audit","emissions"]`
     expect eve.get("/reports?variant=A").text_at("items.0.recorded_by") == "cam"
 
     design(eve, "B", "A")
@@ -21,12 +21,12 @@ test "compliance staff file a report for several requirements" {
 
 test "a report has to be a known variant's pass of known requirements" {
   with_base_model((_, cam) => {
-    expect try_to_file(cam, "R1", "B", ["drop"]).text_at("field") == "variant"
+    expect try_to_file(cam, "R1", "B", ["audit"]).text_at("field") == "variant"
     expect try_to_file(cam, "R1", "A", []).text_at("field") == "requirements"
-    expect try_to_file(cam, "R1", "A", ["drop", "fire"]).text_at("field") == "requirements[1]"
-    expect try_to_file(cam, "R1", "A", ["drop", "drop"]).text_at("field") == "requirements[1]"
+    expect try_to_file(cam, "R1", "A", ["audit", "fire"]).text_at("field") == "requirements[1]"
+    expect try_to_file(cam, "R1", "A", ["audit", "audit"]).text_at("field") == "requirements[1]"
 
-    failure = `{"name":"R1","variant":"A","requirements":["drop"],"passed":false}`
+    failure = `{"name":"R1","variant":"A","requirements":["audit"],"passed":false}`
     expect cam.post("/reports", failure).status() == 400
     expect cam.get("/reports/R1").status() == 404
   })
@@ -48,10 +48,10 @@ test "a withdrawn report stays on file, and is named in the gap that it leaves" 
 test "a report is shown with what it passed and what it failed, and either may be left out" {
   with_base_model((eve, cam) => {
     for (name, lists, passed, failed) in [
-      ("R1", `"requirements":["emissions","drop"]`, `["drop","emissions"]`, "[]"),
-      ("R2", `"failed":["emissions","drop"]`, "[]", `["drop","emissions"]`),
-      ("R3", `"requirements":["emissions"],"failed":["drop"]`, `["emissions"]`, `["drop"]`),
-      ("R4", `"requirements":["drop"],"failed":[]`, `["drop"]`, "[]"),
+      ("R1", `"requirements":["emissions","audit"]`, `["audit","emissions"]`, "[]"),
+      ("R2", `"failed":["emissions","audit"]`, "[]", `["audit","emissions"]`),
+      ("R3", `"requirements":["emissions"],"failed":["audit"]`, `["emissions"]`, `["audit"]`),
+      ("R4", `"requirements":["audit"],"failed":[]`, `["audit"]`, "[]"),
     ] {
       filed = cam.post("/reports", `{"variant":"A","name":"` + name + `",` + lists + "}")
       expect filed.status() == 201
@@ -68,15 +68,15 @@ test "a report's two lists have to name some known requirements, and none twice"
     for (lists, field) in [
       ("", "requirements"),
       (`,"requirements":[],"failed":[]`, "requirements"),
-      (`,"requirements":["drop"],"failed":["drop"]`, "failed[0]"),
-      (`,"failed":["drop","drop"]`, "failed[1]"),
+      (`,"requirements":["audit"],"failed":["audit"]`, "failed[0]"),
+      (`,"failed":["audit","audit"]`, "failed[1]"),
       (`,"failed":["nope"]`, "failed[0]"),
     ] {
       reply = cam.post("/reports", `{"name":"F1","variant":"B"` + lists + "}")
       expect reply.status() == 400 and reply.text_at("field") == field
     }
 
-    expect try_to_file(eve, "F1", "B", [], ["drop"]).status() == 403
+    expect try_to_file(eve, "F1", "B", [], ["audit"]).status() == 403
     expect cam.get("/reports").json_at("items") == "[]"
   })
 }
@@ -97,19 +97,19 @@ test "a report names up to 100 requirements between its two lists" {
 test "the reports that failed a requirement are listed, withdrawn or not" {
   with_base_model((eve, cam) => {
     design(eve, "B", "A")
-    file(cam, "P1", "A", ["drop"])
-    for name in ["F1", "F2"] { scene.file_failure(cam, name, "B", "drop") }
-    expect try_to_file(cam, "F3", "B", ["drop"], ["emissions"]).status() == 201
+    file(cam, "P1", "A", ["audit"])
+    for name in ["F1", "F2"] { scene.file_failure(cam, name, "B", "audit") }
+    expect try_to_file(cam, "F3", "B", ["audit"], ["emissions"]).status() == 201
     expect withdraw(cam, "F1").status() == 200
 
-    first = eve.get("/reports?failed=drop&limit=1")
-    rest = eve.get("/reports?failed=drop&after={first.text_at("next")}")
-    expect first.text_at("items.0.name") == "F1" and first.json_at("items.0.failed") == `["drop"]`
+    first = eve.get("/reports?failed=audit&limit=1")
+    rest = eve.get("/reports?failed=audit&after={first.text_at("next")}")
+    expect first.text_at("items.0.name") == "F1" and first.json_at("items.0.failed") == `["audit"]`
     expect rest.text_at("items.0.name") == "F2" and rest.int_at("items.size") == 1
-    expect eve.get("/reports?failed=drop&variant=B").int_at("items.size") == 2
-    expect eve.get("/reports?failed=drop&variant=A").json_at("items") == "[]"
+    expect eve.get("/reports?failed=audit&variant=B").int_at("items.size") == 2
+    expect eve.get("/reports?failed=audit&variant=A").json_at("items") == "[]"
 
-    mistyped = eve.get("/reports?failed=Drop")
+    mistyped = eve.get("/reports?failed=Audit")
     expect mistyped.status() == 400 and mistyped.text_at("field") == "failed"
   })
 }

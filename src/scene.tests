@@ -79,12 +79,24 @@ pub fn try_to_revise(
   staff.post("/requirements/{requirement}/revisions", body.finish())
 }
 
-// Like `with_team`, with a base model A of 100 g and two requirements. No change affects "drop".
+// Like `with_team`, with a base model A of 100 g and two requirements. No change affects "audit".
 pub fn with_base_model(scene: fn(TestClient, TestClient)) {
   with_team((eve, cam) => {
     design(eve, "A", none, mass("100"))
-    define(cam, "drop", `{"invalidated_by":[],"tolerances":[]}`)
+    define(cam, "audit", `{"invalidated_by":[],"tolerances":[]}`)
     define(cam, "emissions", emissions_rule)
+    scene(eve, cam)
+  })
+}
+
+pub const drop_rule: Str =
+  `{"invalidated_by":["case"],"tolerances":[{"feature":"mass","limit":5,"kind":"percent"}]}`
+
+// Like `with_team`, with the feature "case" and the one requirement "drop".
+pub fn with_drop_test(scene: fn(TestClient, TestClient)) {
+  with_team((eve, cam) => {
+    expect cam.post("/features", `{"name":"case"}`).status() == 201
+    define(cam, "drop", drop_rule)
     scene(eve, cam)
   })
 }

@@ -10,10 +10,10 @@ test "a plan names the model whose test serves several descendants" {
   with_base_model((eve, cam) => {
     design(eve, "B", "A", `{"feature":"radio"}`)
     for name in ["C", "D"] { design(eve, name, "B", `{"feature":"color"}`) }
-    file(cam, "R1", "A", ["drop", "emissions"])
+    file(cam, "R1", "A", ["audit", "emissions"])
 
     whole = eve.get("/variants/A/test-plan")
-    expect whole.json_at("items.0") == `{"requirement":"drop","tests":[]}`
+    expect whole.json_at("items.0") == `{"requirement":"audit","tests":[]}`
     expect whole.json_at("items.1.tests") == `[{"model":"B","closes":["B","C","D"]}]`
     expect eve.get("/variants/C/test-plan?requirement=emissions").json_at("items.0.tests")
       == `[{"model":"C","closes":["C"]}]`
@@ -27,7 +27,7 @@ test "a plan comes in pages of requirements" {
   with_base_model((eve, _) => {
     first = eve.get("/variants/A/test-plan?limit=1")
     second = eve.get("/variants/A/test-plan?limit=1&after={first.text_at("next")}")
-    expect first.text_at("items.0.requirement") == "drop"
+    expect first.text_at("items.0.requirement") == "audit"
     expect second.text_at("items.0.requirement") == "emissions"
     expect eve.get("/variants/B/test-plan").status() == 404
   })
@@ -35,14 +35,9 @@ test "a plan comes in pages of requirements" {
 
 // ## Models with no sample
 
-const drop_rule: Str =
-  `{"invalidated_by":["case"],"tolerances":[{"feature":"mass","limit":5,"kind":"percent"}]}`
-
 // A, B and C are a line, and C's children are D and E. Only A has passed "drop". Z is unrelated.
 fn with_two_families(steps: fn(TestClient, TestClient)) {
-  scene.with_team((eve, cam) => {
-    expect cam.post("/features", `{"name":"case"}`).status() == 201
-    scene.define(cam, "drop", drop_rule)
+  scene.with_drop_test((eve, cam) => {
     scene.define(cam, "emc", `{"invalidated_by":["radio"],"tolerances":[]}`)
     design(eve, "A", none, mass("100"))
     design(eve, "B", "A", `{"feature":"case"}`)
@@ -170,9 +165,7 @@ test "anything but a variant's exact name is refused" {
 }
 
 test "a model with no sample doesn't stand in for a test that can be run" {
-  scene.with_team((eve, cam) => {
-    expect cam.post("/features", `{"name":"case"}`).status() == 201
-    scene.define(cam, "drop", drop_rule)
+  scene.with_drop_test((eve, cam) => {
     design(eve, "G", none, mass("100"))
     design(eve, "H", "G", `{"feature":"color"}`)
     design(eve, "I", "H", `{"feature":"color"}`)
