@@ -31,7 +31,7 @@ fn set_up_team(name: Str) -> Customer {
   design(eve, child, base)
   design(eve, "{name}-C", base)
   expect scene.try_to_file(cam, "{name}-F1", "{name}-C", [], both).status() == 201
-  for report in ["R1", "R2", "R3"] { scene.file(cam, "{name}-{report}", base, both) }
+  for report in ["R1", "R2", "R3"] { scene.file_pass(cam, "{name}-{report}", base, both) }
   _ = scene.sign_off(cam, child, requirement)
   expect scene.withdraw(cam, "{name}-R3").status() == 200
   expect scene.try_to_correct(eve, child, weighing).status() == 201

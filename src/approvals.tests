@@ -1,7 +1,7 @@
 import keys { KeyChecks }
 import tasks
 import server/scenarios
-import ./scene { design, file, mass, server_keys, sign_off, try_to_approve, with_base_model }
+import ./scene { design, file_pass, mass, server_keys, sign_off, try_to_approve, with_base_model }
 
 with scenarios
 with Keys, KeyChecks = server_keys()
@@ -9,7 +9,7 @@ with Keys, KeyChecks = server_keys()
 test "compliance staff approve a variant on borrowed evidence" {
   with_base_model((eve, cam) => {
     design(eve, "B", "A", mass("105"))
-    file(cam, "R1", "A")
+    file_pass(cam, "R1", "A")
     expect try_to_approve(eve, "B").status() == 403
 
     shown = eve.get("/approvals/{sign_off(cam, "B")}")
@@ -24,7 +24,7 @@ test "compliance staff approve a variant on borrowed evidence" {
 test "a gap can't be approved" {
   with_base_model((eve, cam) => {
     design(eve, "B", "A", mass("106"))
-    file(cam, "R1", "A")
+    file_pass(cam, "R1", "A")
     expect try_to_approve(cam, "B").text_at("code") == "not_covered"
     expect try_to_approve(cam, "A", "audit").text_at("code") == "not_covered"
     expect cam.get("/approvals").int_at("items.size") == 0
@@ -33,7 +33,7 @@ test "a gap can't be approved" {
 
 test "when two people approve at once, there's one approval" {
   with_base_model((_, cam) => {
-    file(cam, "R1", "A")
+    file_pass(cam, "R1", "A")
     statuses = tasks.map_index(2, _ => try_to_approve(cam, "A").status())
     expect statuses.sorted() == [201, 409]
     id = cam.get("/approvals").int_at("items.0.id")

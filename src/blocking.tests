@@ -6,7 +6,8 @@ import tasks
 import server/scenarios { TestClient, set_peer }
 import ./recheck { Affected }
 import ./scene {
-  design, drop_rule, mass, server_keys, sign_off, try_to_approve, try_to_file, withdraw,
+  design, drop_rule, file_failure, file_pass, mass, server_keys, sign_off, try_to_approve,
+  try_to_file, withdraw,
 }
 
 with scenarios
@@ -21,19 +22,10 @@ fn with_five_models(steps: fn(TestClient, TestClient)) {
     design(eve, "S", "A", `{"feature":"color"}`)
     design(eve, "C", "B", mass("96"))
     design(eve, "D", "B", `{"feature":"color"}`)
-    scene.file(cam, "P1", "A", ["drop", "emc"])
+    file_pass(cam, "P1", "A", ["drop", "emc"])
     for name in ["A", "B", "S", "C", "D"] { _ = sign_off(cam, name, "drop") }
     steps(eve, cam)
   })
-}
-
-fn file_pass(cam: TestClient, name: Str, variant: Str) {
-  expect try_to_file(cam, name, variant, ["drop"]).json_at("approvals")
-    == `{"moved":[],"reopened":[]}`
-}
-
-fn file_failure(cam: TestClient, name: Str, variant: Str) -> Text {
-  by_variant(cam, try_to_file(cam, name, variant, [], ["drop"]).json_at("approvals"))
 }
 
 // Says whose approvals a recheck moved and reopened.
@@ -113,10 +105,10 @@ test "a failure reopens its model and descendants, and a retest carries as usual
 
     expect cam.get("/variants/A/test-plan?requirement=drop").json_at("items.0.tests")
       == `[{"model":"B","closes":["B","D"]},{"model":"C","closes":["C"]}]`
-    file_pass(cam, "P2", "A")
+    file_pass(cam, "P2", "A", ["drop"])
     for name in ["B", "C", "D"] { expect entry(cam, name) == failed_by(on("F1", "B")) }
 
-    file_pass(cam, "P3", "B")
+    file_pass(cam, "P3", "B", ["drop"])
     for name in ["B", "D"] { expect entry(cam, name) == covered_by(on("P3", "B")) }
     expect drift_of(cam, "C") == "-8 from P3"
     expect entry(cam, "S") == covered_by(on("P2", "A"), doubted_by: on("F1", "B"))
@@ -126,13 +118,14 @@ test "a failure reopens its model and descendants, and a retest carries as usual
 
 test "an approval moves to a descendant's older pass, and never to a blocked one" {
   with_five_models((_, cam) => {
-    file_pass(cam, "P2", "B")
-    file_pass(cam, "P3", "D")
-    expect file_failure(cam, "F1", "B") == "moved [D], reopened [B C]"
+    file_pass(cam, "P2", "B", ["drop"])
+    file_pass(cam, "P3", "D", ["drop"])
+    filed = try_to_file(cam, "F1", "B", [], ["drop"])
+    expect by_variant(cam, filed.json_at("approvals")) == "moved [D], reopened [B C]"
     expect cam.get("/approvals?variant=D").text_at("items.0.report") == "P3"
     for name in ["B", "C"] { expect entry(cam, name) == failed_by(on("F1", "B")) }
 
-    file_pass(cam, "P4", "B")
+    file_pass(cam, "P4", "B", ["drop"])
     _ = sign_off(cam, "B", "drop")
     expect take_back(cam, "P4") == "moved [], reopened [B]"
     expect entry(cam, "B") == failed_by(on("F1", "B"), withdrawn: on("P4", "B"))
@@ -146,7 +139,7 @@ test "an approval moves to a descendant's older pass, and never to a blocked one
 
 test "a gap names the newest standing failure, and no withdrawn report that failed or is blocked" {
   with_five_models((eve, cam) => {
-    for name in ["F1", "F2"] { _ = file_failure(cam, name, "B") }
+    for name in ["F1", "F2"] { file_failure(cam, name, "B", "drop") }
     design(eve, "E", "B", `{"feature":"case"}`)
     expect entry(cam, "E") == failed_by(on("F2", "B"))
     expect take_back(cam, "F2") == "moved [], reopened []"
@@ -160,8 +153,8 @@ test "a gap names the newest standing failure, and no withdrawn report that fail
 
 test "neither a correction nor a revision lets a model borrow past a failure" {
   with_five_models((eve, cam) => {
-    _ = file_failure(cam, "F1", "B")
-    file_pass(cam, "P2", "D")
+    file_failure(cam, "F1", "B", "drop")
+    file_pass(cam, "P2", "D", ["drop"])
     design(eve, "G", "D", mass("103"))
     expect try_to_approve(cam, "G", "drop").text_at("report") == "P2"
 
@@ -188,7 +181,7 @@ test "withdrawing a report takes back its passes and its failures together" {
 
 test "a doubt names the newest standing failure, even one that's below another, and stops no approval" {
   with_five_models((eve, cam) => {
-    for (name, variant) in [("F1", "B"), ("F2", "D")] { _ = file_failure(cam, name, variant) }
+    for (name, variant) in [("F1", "B"), ("F2", "D")] { file_failure(cam, name, variant, "drop") }
     design(eve, "T", "S")
     expect entry(cam, "T") == covered_by(on("P1", "A"), doubted_by: on("F2", "D"))
     expect try_to_approve(cam, "T", "drop").text_at("report") == "P1"
@@ -228,8 +221,8 @@ test "a pass isn't a retest of a failure that's still being saved" {
         _ = tasks.sleep(1s)
 
         // Another failure may begin later and be saved sooner.
-        if each(false, true) { scene.file_failure(cam, "E1", each("Y", tested), "emc") }
-        file_pass(cam, "P2", tested)
+        if each(false, true) { file_failure(cam, "E1", each("Y", tested), "emc") }
+        file_pass(cam, "P2", tested, ["drop"])
         expect cam.get("/reports/F1").status() == 404
       },
     )
@@ -245,9 +238,9 @@ test "however a pass races a failure, it's blocked unless the failure was on fil
     (_, was_on_file) = simulate(
       only: [],
       () => tasks.all(
-        () => scene.file_failure(cam, "F1", "B", "drop"),
+        () => file_failure(cam, "F1", "B", "drop"),
         () => {
-          file_pass(cam, "P2", "B")
+          file_pass(cam, "P2", "B", ["drop"])
           cam.get("/reports/F1").status() == 200
         },
       ),

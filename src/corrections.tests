@@ -3,15 +3,13 @@ import keys { KeyChecks }
 import tasks
 import server/scenarios { TestClient, set_peer }
 import ./drift { Amount }
-import ./scene { design, mass, server_keys, try_to_correct, with_drop_test }
+import ./scene { design, file_pass, mass, server_keys, try_to_correct, with_drop_test }
 
 with scenarios
 with Keys, KeyChecks = server_keys()
 
 const new_case: Str = `{"feature":"case"}`
 const new_color: Str = `{"feature":"color"}`
-
-fn file(staff: TestClient, name: Str, variant: Str) { scene.file(staff, name, variant, ["drop"]) }
 
 fn correct(engineer: TestClient, variant: Str, changes: Str) {
   reply = try_to_correct(engineer, variant, changes)
@@ -44,7 +42,7 @@ test "the correction that closed a gap is shown for as long as the older report 
   with_drop_test((eve, cam) => {
     design(eve, "L1", none, mass("100"))
     design(eve, "L2", "L1", mass("150"))
-    file(cam, "R1", "L1")
+    file_pass(cam, "R1", "L1", ["drop"])
     expect listed_in_coverage(cam, "L1", "R1").is_empty()
     first = scene.try_to_approve(cam, "L1", "drop")
     expect first.json_at("corrected_since_filing") == "[]"
@@ -60,7 +58,7 @@ test "the correction that closed a gap is shown for as long as the older report 
     expect second.json_at("corrected_since_filing") == list
     expect not cam.get("/approvals").contains("corrected_since_filing")
 
-    file(cam, "R2", "L1")
+    file_pass(cam, "R2", "L1", ["drop"])
     expect listed_in_coverage(cam, "L2", "R2").is_empty()
     ids: List<Int> = [first.int_at("id"), second.int_at("id")]
     for id in ids { expect listed_in_approval(cam, id, "R1") == ["L1 mass 150"] }
@@ -75,8 +73,8 @@ test "an ancestor's correction is listed if the tested model inherits it and the
     design(eve, "M0", none, mass("100"))
     design(eve, "M1", "M0", new_color)
     design(eve, "M2", "M1", mass("102"))
-    file(cam, "R3", "M1")
-    file(cam, "R4", "M2")
+    file_pass(cam, "R3", "M1", ["drop"])
+    file_pass(cam, "R4", "M2", ["drop"])
     for change in [mass("101"), new_color, new_case] { correct(eve, "M0", change) }
 
     expect listed_in_coverage(cam, "M1", "R3") == ["M0 mass 101", "M0 case"]
@@ -88,7 +86,7 @@ test "an approval lists just the tested model's latest value, and nothing once i
   with_drop_test((eve, cam) => {
     design(eve, "N1", none, mass("100"))
     design(eve, "N2", "N1", mass("103"))
-    file(cam, "R5", "N1")
+    file_pass(cam, "R5", "N1", ["drop"])
     id = scene.sign_off(cam, "N2", "drop")
 
     correct(eve, "N2", mass("104"))
@@ -118,7 +116,7 @@ test "a correction that's still being saved when a report is filed comes after i
 
         // Another family's change may begin later and be saved sooner.
         if each(false, true) { design(eve, "Z", none, mass("1")) }
-        file(cam, "R1", "L1")
+        file_pass(cam, "R1", "L1", ["drop"])
         expect cam.get("/variants/L1").int_at("changes.size") == 1
       },
     )
@@ -137,7 +135,7 @@ test "however a correction races a new model and its report, it's either seen or
         () => correct(eve, "L1", mass("150")),
         () => {
           design(eve, "L2", "L1", new_color)
-          file(cam, "R1", "L2")
+          file_pass(cam, "R1", "L2", ["drop"])
           cam.get("/variants/L1").int_at("changes.size") == 2
         },
       ),

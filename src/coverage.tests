@@ -1,6 +1,6 @@
 import keys { KeyChecks }
 import server/scenarios
-import ./scene { design, file, mass, server_keys, with_base_model, withdraw }
+import ./scene { design, file_pass, mass, server_keys, with_base_model, withdraw }
 
 with scenarios
 with Keys, KeyChecks = server_keys()
@@ -9,7 +9,7 @@ test "a variant borrows what it can, and is told the change behind its gap" {
   with_base_model((eve, cam) => {
     design(eve, "B", "A", `{"feature":"color"},{"feature":"radio","note":"New module"}`)
     design(eve, "C", "B", `{"feature":"color"}`)
-    file(cam, "R1", "A", ["audit", "emissions"])
+    file_pass(cam, "R1", "A", ["audit", "emissions"])
 
     shown = eve.get("/variants/C/coverage")
     expect shown.json_at("covered")
@@ -19,8 +19,8 @@ test "a variant borrows what it can, and is told the change behind its gap" {
     expect shown.text_at("gaps.0.cause.change.variant") == "B"
     expect shown.text_at("gaps.0.cause.change.note") == "New module"
 
-    file(cam, "R2", "B")
-    file(cam, "R3", "B")
+    file_pass(cam, "R2", "B")
+    file_pass(cam, "R3", "B")
     expect eve.get("/variants/C/coverage").text_at("covered.1.report.name") == "R3"
   })
 }
@@ -30,7 +30,7 @@ test "a gap from drift shows all of it, and the step that crossed the limit" {
     design(eve, "B", "A", mass("95"))
     design(eve, "C", "B", mass("94.999999"))
     design(eve, "D", "C", mass("92.5"))
-    file(cam, "R1", "A")
+    file_pass(cam, "R1", "A")
     expect eve.get("/variants/B/coverage?requirement=emissions").int_at("gaps.size") == 0
 
     shown = eve.get("/variants/D/coverage?requirement=emissions")
@@ -49,7 +49,7 @@ test "a saved percentage is of the tested model's value, to its last digit" {
     design(eve, "X", none, mass("200"))
     design(eve, "Y", "X", mass("205.000002"))
     design(eve, "Z", "Y", mass("205.000003"))
-    file(cam, "R1", "X", ["vibration"])
+    file_pass(cam, "R1", "X", ["vibration"])
     expect eve.get("/variants/Y/coverage").text_at("covered.0.requirement") == "vibration"
 
     shown = eve.get("/variants/Z/coverage?requirement=vibration")
@@ -63,7 +63,7 @@ test "a value that the tested model lacks is a gap with no drift to show" {
   with_base_model((eve, cam) => {
     design(eve, "Y", none)
     design(eve, "Z", "Y", mass("1"))
-    file(cam, "R1", "Y")
+    file_pass(cam, "R1", "Y")
 
     shown = eve.get("/variants/Z/coverage?requirement=emissions")
     expect shown.text_at("gaps.0.cause.kind") == "drifted"
@@ -74,8 +74,8 @@ test "a value that the tested model lacks is a gap with no drift to show" {
 test "a report is no evidence for another family or another requirement" {
   with_base_model((eve, cam) => {
     design(eve, "Z", none, mass("100"))
-    file(cam, "R1", "A", ["audit"])
-    file(cam, "R2", "Z", ["emissions"])
+    file_pass(cam, "R1", "A", ["audit"])
+    file_pass(cam, "R2", "Z", ["emissions"])
     expect eve.get("/variants/Z/coverage").json_at("gaps")
       == `[{"requirement":"audit","cause":{"kind":"no_report"}}]`
   })
@@ -89,8 +89,8 @@ test "a gap names a withdrawn report only if that would have covered it" {
     design(eve, "child", "D")
 
     // The radio cuts A off from B, and B is too light for D.
-    for tested in ["A", "sibling", "child"] { file(cam, "R-{tested}", tested) }
-    file(cam, "R-audit", "D", ["audit"])
+    for tested in ["A", "sibling", "child"] { file_pass(cam, "R-{tested}", tested) }
+    file_pass(cam, "R-audit", "D", ["audit"])
     for name in ["A", "sibling", "child", "audit"] {
       expect withdraw(cam, "R-{name}").status() == 200
     }
@@ -98,12 +98,12 @@ test "a gap names a withdrawn report only if that would have covered it" {
     bare_gap = `[{"requirement":"emissions","cause":{"kind":"no_report"}}]`
     expect eve.get("/variants/B/coverage?requirement=emissions").json_at("gaps") == bare_gap
 
-    file(cam, "R-B", "B")
+    file_pass(cam, "R-B", "B")
     expect withdraw(cam, "R-B").status() == 200
     expect eve.get("/variants/D/coverage?requirement=emissions").json_at("gaps") == bare_gap
 
     for name in ["R-old", "R-new"] {
-      file(cam, name, "C")
+      file_pass(cam, name, "C")
       expect withdraw(cam, name).status() == 200
     }
 

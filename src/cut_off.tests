@@ -4,7 +4,8 @@ import json
 import keys { KeyChecks }
 import server/scenarios
 import ./scene {
-  accepted, design, emissions_rule, file, mass, refusal_of, server_keys, sign_off, with_base_model,
+  accepted, design, emissions_rule, file_pass, mass, refusal_of, server_keys, sign_off,
+  with_base_model,
 }
 
 with scenarios
@@ -26,7 +27,7 @@ fn with_borrowed_approval(scene: fn()) {
     design(eve, "D", "C")
     design(eve, "E", "D")
     design(eve, "sibling", "C")
-    file(cam, "R1", "B")
+    file_pass(cam, "R1", "B")
     _ = sign_off(cam, "D")
     scene()
   })
@@ -58,8 +59,8 @@ test "the database judges an approval only by its own requirement's rule" {
   with_base_model((eve, cam) => {
     design(eve, "B", "A")
     design(eve, "C", "B")
-    file(cam, "RA", "A", ["audit", "emissions"])
-    file(cam, "RB", "B")
+    file_pass(cam, "RA", "A", ["audit", "emissions"])
+    file_pass(cam, "RB", "B")
     for requirement in ["audit", "emissions"] { _ = sign_off(cam, "C", requirement) }
     expect not refuses_correction("B", "radio") and refuses_correction("C", "radio")
   })
@@ -69,7 +70,7 @@ test "the database refuses a value that the tested model lacks" {
   with_base_model((eve, cam) => {
     design(eve, "Y", none)
     design(eve, "Z", "Y")
-    file(cam, "R1", "Y")
+    file_pass(cam, "R1", "Y")
     _ = sign_off(cam, "Z")
     expect refuses_correction("Z", "mass", "0") and not refuses_correction("Y", "mass", "0")
   })
@@ -80,7 +81,7 @@ test "the database refuses a rule that an approval in any family doesn't meet" {
     design(eve, "B", "A", mass("101"))
     design(eve, "Y", none, mass("-50"))
     design(eve, "Z", "Y", mass("-52") + `,{"feature":"color"}`)
-    for base in ["A", "Y"] { file(cam, "R{base}", base) }
+    for base in ["A", "Y"] { file_pass(cam, "R{base}", base) }
     for name in ["B", "Z"] { _ = sign_off(cam, name) }
 
     percent_rule = emissions_rule.replace("absolute", "percent")

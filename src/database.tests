@@ -2,7 +2,7 @@
 import keys { KeyChecks }
 import server/scenarios
 import ./scene {
-  accepted, design, emissions_rule, file, refusal_of, server_keys, sign_off, try_to_revise,
+  accepted, design, emissions_rule, file_pass, refusal_of, server_keys, sign_off, try_to_revise,
   with_base_model, withdraw,
 }
 
@@ -11,7 +11,7 @@ with Keys, KeyChecks = server_keys()
 
 test "the database refuses a withdrawal that leaves an approval resting on the report" {
   with_base_model((_, cam) => {
-    file(cam, "R1", "A")
+    file_pass(cam, "R1", "A")
     _ = sign_off(cam, "A")
     expect refusal_of("insert into withdrawal values ('R1', 'Why not', 'cam')")
       .contains("approval_has_standing_report")
@@ -21,7 +21,7 @@ test "the database refuses a withdrawal that leaves an approval resting on the r
 test "the database refuses to rewrite the record" {
   with_base_model((eve, cam) => {
     design(eve, "B", "A")
-    file(cam, "R1", "A")
+    file_pass(cam, "R1", "A")
     _ = sign_off(cam, "A")
     _ = withdraw(cam, "R1")
     scene.file_failure(cam, "F1", "A")
@@ -48,7 +48,7 @@ test "the database refuses to rewrite the record" {
 test "the database refuses to change what the record refers to" {
   with_base_model((eve, cam) => {
     design(eve, "B", "A")
-    file(cam, "R1", "A", ["audit", "emissions"])
+    file_pass(cam, "R1", "A", ["audit", "emissions"])
     _ = sign_off(cam, "A")
 
     expect refusal_of("update approval set variant = 'B'").contains("approval_keeps_its_subject")
@@ -83,7 +83,7 @@ test "the database keeps a requirement's latest revision in force" {
 
 test "a report or an approval can't be deleted, even if nothing refers to it" {
   with_base_model((_, cam) => {
-    file(cam, "R1", "A")
+    file_pass(cam, "R1", "A")
     expect cam.delete("/reports/R1").status() == 405
     expect refusal_of("delete from report").contains("pass_report_fkey")
     expect refusal_of("truncate report cascade") != accepted  // This refusal names no rule.

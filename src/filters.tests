@@ -2,7 +2,9 @@
 import keys { KeyChecks }
 import server/scenarios { Reply, TestClient, anonymous }
 import server/test_db
-import ./scene { design, file, file_failure, server_keys, sign_off, with_base_model, with_team }
+import ./scene {
+  design, file_failure, file_pass, server_keys, sign_off, with_base_model, with_team,
+}
 
 with scenarios
 with Keys, KeyChecks = server_keys()
@@ -39,7 +41,7 @@ fn with_one_of_everything(scene: fn(TestClient)) {
     design(eve, "B1", none)
     design(eve, "B2", "B1")
     for name in ["A", "B1", "B2"] {
-      file(cam, "R-{name}", name)
+      file_pass(cam, "R-{name}", name)
       _ = sign_off(cam, name)
     }
 
@@ -81,7 +83,7 @@ test "no filter of any list gives an empty one for a name that it doesn't know" 
 fn with_two_approvals(steps: fn(TestClient)) {
   with_base_model((eve, cam) => {
     for name in ["B", "C"] { design(eve, name, "A", `{"feature":"color"}`) }
-    file(cam, "P1", "A", ["audit"])
+    file_pass(cam, "P1", "A", ["audit"])
     for name in ["A", "B"] { _ = sign_off(cam, name, "audit") }
     steps(cam)
   })
@@ -146,7 +148,7 @@ test "a parameter that the route doesn't take is refused, and nothing is saved" 
 test "no route ignores a parameter, whatever its name" {
   set_time_limit(2m)
   with_base_model((eve, cam) => {
-    file(cam, "R1", "A")
+    file_pass(cam, "R1", "A")
     id = sign_off(cam, "A")
     bodies = Map.of_pairs([
       ("/accounts", `{"name":"ann","role":"admin"}`),

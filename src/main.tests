@@ -3,7 +3,7 @@ import json { Json }
 import keys { KeyChecks }
 import server/scenarios { TestClient, anonymous }
 import ./plain { Device, Edit, Lab, Paper, Requirement, Rule, Tolerance, up_to }
-import ./scene { server_keys, with_base_model }
+import ./scene { PlannedTest, server_keys, with_base_model }
 
 with scenarios
 with Keys, KeyChecks = server_keys()
@@ -82,7 +82,7 @@ fn Trial.design(edit self, parent: Int?, edits: List<Edit>) {
   @lab.record(@lab.devices.size - 1, edits)
 }
 
-fn Trial.file(edit self, tested: Int, passed: List<Requirement>, failed: List<Requirement>) {
+fn Trial.file_report(edit self, tested: Int, passed: List<Requirement>, failed: List<Requirement>) {
   name = "R{@lab.reports.size}"
   @lab.reports.push(Paper { tested, passed, failed, filed_at: @lab.log.size })
   affected = @recheck("cam")
@@ -99,10 +99,10 @@ fn Trial.act(edit self, action: Action) {
   count = @lab.devices.size
   match action {
     :derive(pick, edits) => @design(count - 1 - pick % count, one_for_each_feature(edits))
-    :report(pick, which) => @file(pick % count, which.list(), [])
-    :failure(pick, which) => @file(pick % count, [], which.list())
+    :report(pick, which) => @file_report(pick % count, which.list(), [])
+    :failure(pick, which) => @file_report(pick % count, [], which.list())
     :mixed(pick, failed) =>
-      @file(pick % count, Requirement.all.filter(other => other != failed), [failed])
+      @file_report(pick % count, Requirement.all.filter(other => other != failed), [failed])
     :correct(pick, drawn) => {
       edits = one_for_each_feature(drawn)
       @lab.record(pick % count, edits)
@@ -267,8 +267,6 @@ fn compare_gap(lab: Lab, requirement: Requirement, device: Int, gap: json.Node) 
   expect cause.at("value").json() == number(after)
   expect json_if_any(cause.at("drift")) == before.map(from => number(after - from))
 }
-
-data PlannedTest is Json { model: Text, closes: List<Text> }
 
 // Each gap at or below `top` is listed once, under a test that closes it. Each test is the only one
 // to close some gap, where a model with a sample is only compared with others that have one. Those
@@ -448,7 +446,7 @@ test "they agree on plans around models with no sample, whether or not another c
 test "whatever fails, a withdrawal and its reopening are saved together" {
   set_time_limit(5m)
   with_base_model((_, cam) => {
-    scene.file(cam, "R1", "A")
+    scene.file_pass(cam, "R1", "A")
     id = scene.sign_off(cam, "A")
     reply = simulate(() => scene.withdraw(cam, "R1"))
 
@@ -464,7 +462,7 @@ test "whatever fails, a withdrawal and its reopening are saved together" {
 test "whatever goes wrong, a failed test and its reopening are saved together" {
   set_time_limit(5m)
   with_base_model((_, cam) => {
-    scene.file(cam, "R1", "A")
+    scene.file_pass(cam, "R1", "A")
     id = scene.sign_off(cam, "A")
     reply = simulate(() => scene.try_to_file(cam, "F1", "A", [], ["emissions"]))
 
@@ -480,7 +478,7 @@ test "whatever goes wrong, a failed test and its reopening are saved together" {
 
 test "a stranger can read nothing" {
   with_base_model((eve, cam) => {
-    scene.file(cam, "R1", "A")
+    scene.file_pass(cam, "R1", "A")
     for path in [
       "/features",
       "/variants",

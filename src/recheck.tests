@@ -2,8 +2,8 @@ import keys { KeyChecks }
 import tasks
 import server/scenarios { Reply, TestClient, set_peer }
 import ./scene {
-  define, design, emissions_rule, file, mass, server_keys, sign_off, try_to_approve, try_to_correct,
-  try_to_revise, with_base_model, withdraw,
+  define, design, emissions_rule, file_pass, mass, server_keys, sign_off, try_to_approve,
+  try_to_correct, try_to_revise, with_base_model, withdraw,
 }
 
 with scenarios
@@ -13,8 +13,8 @@ test "a withdrawal reopens just the approvals that have no other evidence" {
   with_base_model((eve, cam) => {
     design(eve, "B", "A", mass("104"))
     design(eve, "C", "B", mass("108"))
-    file(cam, "RA", "A")
-    file(cam, "RB", "B", ["audit", "emissions"])
+    file_pass(cam, "RA", "A")
+    file_pass(cam, "RB", "B", ["audit", "emissions"])
     (a, b, c) = (sign_off(cam, "A"), sign_off(cam, "B"), sign_off(cam, "C"))
     audited = sign_off(cam, "B", "audit")
 
@@ -33,12 +33,12 @@ test "a withdrawal reopens just the approvals that have no other evidence" {
 
 test "a reopened approval waits for a person, even once there's new evidence" {
   with_base_model((_, cam) => {
-    file(cam, "R1", "A")
+    file_pass(cam, "R1", "A")
     id = sign_off(cam, "A")
     _ = withdraw(cam, "R1")
     expect try_to_approve(cam, "A").text_at("code") == "not_covered"
 
-    file(cam, "R2", "A")
+    file_pass(cam, "R2", "A")
     expect cam.get("/approvals/{id}").text_at("status") == "reopened"
     expect sign_off(cam, "A") == id
     expect cam.get("/approvals/{id}").text_at("history.2.report") == "R2"
@@ -47,7 +47,7 @@ test "a reopened approval waits for a person, even once there's new evidence" {
 
 test "an approval that races a withdrawal doesn't stand" {
   with_base_model((_, cam) => {
-    file(cam, "R1", "A")
+    file_pass(cam, "R1", "A")
     statuses = simulate(only: [], () => tasks.map_index(2, i => {
       if i == 0 { withdraw(cam, "R1").status() } else { try_to_approve(cam, "A").status() }
     }))
@@ -60,7 +60,7 @@ test "an approval that races a withdrawal doesn't stand" {
 
 test "two reports that are withdrawn at once don't stand in for each other" {
   with_base_model((_, cam) => {
-    for name in ["R0", "R1"] { file(cam, name, "A") }
+    for name in ["R0", "R1"] { file_pass(cam, name, "A") }
     id = sign_off(cam, "A")
     statuses = simulate(only: [], () => tasks.map_index(2, i => withdraw(cam, "R{i}").status()))
     expect statuses == [200, 200]
@@ -73,7 +73,7 @@ test "a stricter rule reopens what it no longer allows, in every family" {
     design(eve, "B", "A", mass("104"))
     design(eve, "Y", none, mass("50"))
     design(eve, "Z", "Y", mass("52"))
-    for base in ["A", "Y"] { file(cam, "R{base}", base) }
+    for base in ["A", "Y"] { file_pass(cam, "R{base}", base) }
     (a, b, z) = (sign_off(cam, "A"), sign_off(cam, "B"), sign_off(cam, "Z"))
 
     revised = try_to_revise(cam, 1, emissions_rule.replace("5", "1"))
@@ -86,7 +86,7 @@ test "a stricter rule reopens what it no longer allows, in every family" {
 test "an approval that races a stricter rule doesn't stand" {
   with_base_model((eve, cam) => {
     design(eve, "B", "A", mass("104"))
-    file(cam, "R1", "A")
+    file_pass(cam, "R1", "A")
     stricter = emissions_rule.replace("5", "1")
     statuses = simulate(only: [], () => tasks.map_index(2, i => {
       if i == 0 {
@@ -106,7 +106,7 @@ test "a correction reopens the approvals of descendants that it cuts off" {
   with_base_model((eve, cam) => {
     design(eve, "B", "A", mass("101"))
     design(eve, "C", "B")
-    file(cam, "R1", "A")
+    file_pass(cam, "R1", "A")
     id = sign_off(cam, "C")
 
     expect try_to_correct(eve, "B", mass("102")).json_at("approvals.reopened") == "[]"
@@ -122,9 +122,9 @@ test "a correction moves or reopens the approvals of every requirement that it a
     design(eve, "B", "A")
     design(eve, "C", "B")
     all: List<Text> = ["audit", "emissions", "range", "vibration"]
-    file(cam, "RA", "A", all)
+    file_pass(cam, "RA", "A", all)
     ids = all.map(requirement => sign_off(cam, "C", requirement))
-    file(cam, "RB", "B")
+    file_pass(cam, "RB", "B")
 
     corrected = try_to_correct(eve, "B", `{"feature":"radio"},` + mass("110"))
     expect corrected.json_at("approvals")
@@ -143,7 +143,7 @@ test "a correction moves or reopens the approvals of every requirement that it a
 test "an approval that races a correction doesn't stand" {
   with_base_model((eve, cam) => {
     design(eve, "B", "A")
-    file(cam, "R1", "A")
+    file_pass(cam, "R1", "A")
     replies = simulate(only: [], () => tasks.map_index(2, i => {
       if i == 0 { try_to_correct(eve, "B", mass("110")) } else { try_to_approve(cam, "B") }
     }))
@@ -162,7 +162,7 @@ test "an approval that races a correction doesn't stand" {
 test "a correction and a revision at once reopen an approval that neither would alone" {
   with_base_model((eve, cam) => {
     design(eve, "B", "A")
-    file(cam, "R1", "A")
+    file_pass(cam, "R1", "A")
     id = sign_off(cam, "B")
     stricter = emissions_rule.replace("5", "1")
     replies = simulate(only: [], () => tasks.map_index(2, i => {
@@ -177,7 +177,7 @@ test "a correction and a revision at once reopen an approval that neither would 
 test "a withdrawal doesn't move an approval to a report that a correction is cutting off" {
   with_base_model((eve, cam) => {
     design(eve, "B", "A")
-    for tested in ["A", "B"] { file(cam, "R{tested}", tested) }
+    for tested in ["A", "B"] { file_pass(cam, "R{tested}", tested) }
     id = sign_off(cam, "B")
     replies = simulate(only: [], () => tasks.map_index(2, i => {
       if i == 0 { try_to_correct(eve, "B", mass("110")) } else { withdraw(cam, "RB") }
@@ -195,7 +195,7 @@ fn try_to_fail(cam: TestClient, name: Str, variant: Str) -> Reply {
 test "an approval that races a failure doesn't stand, even on a model that's just been added" {
   with_base_model((eve, cam) => {
     design(eve, "B", "A")
-    file(cam, "R1", "A")
+    file_pass(cam, "R1", "A")
     (failure, approval) = simulate(
       only: [],
       () => tasks.all(
@@ -223,7 +223,7 @@ test "a withdrawal or a correction doesn't move an approval to a pass that a fai
   with_base_model((eve, cam) => {
     for (name, parent) in [("B", "A"), ("C", "B")] { design(eve, name, parent) }
     design(eve, "D", "C", mass("100"))
-    for tested in ["A", "C"] { file(cam, "R{tested}", tested) }
+    for tested in ["A", "C"] { file_pass(cam, "R{tested}", tested) }
     id = sign_off(cam, "D")
     (failure, other) = simulate(
       only: [],
@@ -247,7 +247,7 @@ test "a long withdrawal gets through while someone keeps approving on its report
   with_base_model((_, cam) => {
     all = List.filled_by(100, at => "T{at}")
     for name in all { define(cam, name, emissions_rule) }
-    file(cam, "R1", "A", all)
+    file_pass(cam, "R1", "A", all)
 
     set_peer("sql", :slow(50ms))
     (withdrawal, _) = tasks.all(

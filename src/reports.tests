@@ -1,6 +1,6 @@
 import keys { KeyChecks }
 import server/scenarios
-import ./scene { design, file, server_keys, try_to_file, with_base_model, withdraw }
+import ./scene { design, file_pass, server_keys, try_to_file, with_base_model, withdraw }
 
 with scenarios
 with Keys, KeyChecks = server_keys()
@@ -8,7 +8,7 @@ with Keys, KeyChecks = server_keys()
 test "compliance staff file a report for several requirements" {
   with_base_model((eve, cam) => {
     expect try_to_file(eve, "R1", "A", ["audit"]).status() == 403
-    file(cam, "R1", "A", ["emissions", "audit"])
+    file_pass(cam, "R1", "A", ["emissions", "audit"])
     expect try_to_file(cam, "r1", "A", ["audit"]).status() == 409
 
     expect eve.get("/reports/R1").json_at("requirements") == `["audit","emissions"]`
@@ -34,7 +34,7 @@ test "a report has to be a known variant's pass of known requirements" {
 
 test "a withdrawn report stays on file, and is named in the gap that it leaves" {
   with_base_model((eve, cam) => {
-    file(cam, "R1", "A")
+    file_pass(cam, "R1", "A")
     expect withdraw(eve, "R1").status() == 403 and withdraw(cam, "R2").status() == 404
     expect withdraw(cam, "R1").status() == 200
     expect withdraw(cam, "R1").text_at("code") == "already_withdrawn"
@@ -97,7 +97,7 @@ test "a report names up to 100 requirements between its two lists" {
 test "the reports that failed a requirement are listed, withdrawn or not" {
   with_base_model((eve, cam) => {
     design(eve, "B", "A")
-    file(cam, "P1", "A", ["audit"])
+    file_pass(cam, "P1", "A", ["audit"])
     for name in ["F1", "F2"] { scene.file_failure(cam, name, "B", "audit") }
     expect try_to_file(cam, "F3", "B", ["audit"], ["emissions"]).status() == 201
     expect withdraw(cam, "F1").status() == 200

@@ -1,5 +1,5 @@
 // Helpers for tests that run the real server beside an empty database, on a simulated network.
-import json
+import json { Json }
 import keys { FakeKeys }
 import sql
 import server/db { Schema }
@@ -113,8 +113,9 @@ pub fn try_to_file(
   staff.post("/reports", body.finish())
 }
 
-pub fn file(staff: TestClient, name: Str, variant: Str, passed: List<Text> = ["emissions"]) {
-  expect try_to_file(staff, name, variant, passed).status() == 201
+pub fn file_pass(staff: TestClient, name: Str, variant: Str, passed: List<Text> = ["emissions"]) {
+  reply = try_to_file(staff, name, variant, passed)
+  expect reply.status() == 201 and reply.json_at("approvals") == `{"moved":[],"reopened":[]}`
 }
 
 pub fn file_failure(staff: TestClient, name: Str, variant: Str, failed: Str = "emissions") {
@@ -134,6 +135,10 @@ pub fn sign_off(staff: TestClient, variant: Str, requirement: Str = "emissions")
 pub fn withdraw(staff: TestClient, report: Str) -> Reply {
   staff.post("/reports/{report}/withdrawal", `{"reason":"Bad calibration"}`)
 }
+
+// One of the `tests` in a plan's reply.
+pub data PlannedTest { model: Text, closes: List<Text> }
+pub PlannedTest is Json
 
 pub const accepted: Str = "it wasn't refused"
 

@@ -1,7 +1,7 @@
-import json { Json }
+import json
 import keys { KeyChecks }
 import server/scenarios { TestClient }
-import ./scene { design, file, file_failure, mass, server_keys, with_base_model }
+import ./scene { PlannedTest, design, file_failure, file_pass, mass, server_keys, with_base_model }
 
 with scenarios
 with Keys, KeyChecks = server_keys()
@@ -10,7 +10,7 @@ test "a plan names the model whose test serves several descendants" {
   with_base_model((eve, cam) => {
     design(eve, "B", "A", `{"feature":"radio"}`)
     for name in ["C", "D"] { design(eve, name, "B", `{"feature":"color"}`) }
-    file(cam, "R1", "A", ["audit", "emissions"])
+    file_pass(cam, "R1", "A", ["audit", "emissions"])
 
     whole = eve.get("/variants/A/test-plan")
     expect whole.json_at("items.0") == `{"requirement":"audit","tests":[]}`
@@ -18,7 +18,7 @@ test "a plan names the model whose test serves several descendants" {
     expect eve.get("/variants/C/test-plan?requirement=emissions").json_at("items.0.tests")
       == `[{"model":"C","closes":["C"]}]`
 
-    file(cam, "R2", "B")
+    file_pass(cam, "R2", "B")
     expect eve.get("/variants/A/test-plan").json_at("items.1.tests") == "[]"
   })
 }
@@ -45,15 +45,13 @@ fn with_two_families(steps: fn(TestClient, TestClient)) {
     design(eve, "D", "C", `{"feature":"color"}`)
     design(eve, "E", "C", mass("108"))
     design(eve, "Z", none)
-    file(cam, "P1", "A", ["drop"])
+    file_pass(cam, "P1", "A", ["drop"])
     steps(eve, cam)
   })
 }
 
-data ShownTest is Json { model: Text, closes: List<Text> }
-
 fn in_words(tests_json: Str) -> Text {
-  json.decode<List<ShownTest>>(tests_json)
+  json.decode<List<PlannedTest>>(tests_json)
     .map(one => "{one.model} closes {one.closes.join(" ")}")
     .join(", ")
 }
@@ -110,7 +108,7 @@ test "failures and passes count as ever, whichever models have a sample" {
     expect drop_plan(eve, "D", ["D"]) == "C closes D"
     expect drop_plan(eve, "C", ["D", "E"]) == "C closes C D E"
 
-    file(cam, "P2", "C", ["drop"])
+    file_pass(cam, "P2", "C", ["drop"])
     expect drop_plan(eve, "C", ["C"]) == ""
     expect drop_plan(eve, "A", ["C"]) == "B closes B"
   })
@@ -175,7 +173,7 @@ test "a model with no sample doesn't stand in for a test that can be run" {
     expect drop_plan(eve, "G", ["G", "H"]) == "I closes I, G closes G H"
     expect drop_plan(eve, "G", ["G", "H", "I"]) == "G closes G H I"
 
-    file(cam, "P1", "G", ["drop"])
+    file_pass(cam, "P1", "G", ["drop"])
     file_failure(cam, "F1", "H", "drop")
     expect drop_plan(eve, "G") == "H closes H I"
     expect drop_plan(eve, "G", ["H"]) == "I closes I, H closes H"
