@@ -80,8 +80,11 @@ test "whatever the account, just the token that the replies left standing works"
   })
 }
 
+// The migration "admin_has_no_stored_token" comes after this many. Steps are only added at the end.
+const steps_before_upgrade = 32
+
 test "an upgrade ends a token that was stored for the built-in admin, and no other" {
-  earlier_steps = database.Migrations.steps[..32]
+  earlier_steps = database.Migrations.steps[..steps_before_upgrade]
   inserts: List<Sql> = [
     "insert into account (name, role) values ('boss', 'admin')",
     "update account set token_hash = name::bytea",

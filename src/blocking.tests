@@ -1,7 +1,6 @@
 // What callers see of failures. It's all about "drop": a report named P passes it, and F fails it.
 import json
 import keys { KeyChecks }
-import sql
 import tasks
 import server/scenarios { TestClient, set_peer }
 import ./recheck { Affected }
@@ -194,13 +193,12 @@ test "a doubt names the newest standing failure, even one that's below another, 
 // Postgres finds conflicts by the pages of an index, so in a small table any two filings conflict.
 // These reports come between F1 and P2.
 fn add_unrelated_reports() {
-  statements: List<Sql> = [
-    "insert into variant values ('Y', 'Y', 0, null, 'eve')",
-    "insert into report (name, variant, recorded_by) select 'G' || at, 'Y', 'cam' from generate_series(1, 2000) at",
-    "insert into pass select name, 'emc' from report where variant = 'Y'",
-    "insert into failure select name, 'drop' from report where variant = 'Y'",
-  ]
-  for statement in statements { expect scene.refusal_of(statement) == scene.accepted }
+  scene.seed("insert into variant values ('Y', 'Y', 0, null, 'eve')")
+  scene.seed(
+    "insert into report (name, variant, recorded_by) select 'G' || at, 'Y', 'cam' from generate_series(1, 2000) at"
+  )
+  scene.seed("insert into pass select name, 'emc' from report where variant = 'Y'")
+  scene.seed("insert into failure select name, 'drop' from report where variant = 'Y'")
 }
 
 // A slow database stands in for a large family: the failure takes a few seconds.

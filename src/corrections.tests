@@ -149,12 +149,11 @@ test "a report from before reports had a mark shows the corrections that came af
   with_drop_test((eve, cam) => {
     design(eve, "L1", none, mass("100"))
     correct(eve, "L1", new_case)
-    expect scene.refusal_of("""
+    scene.seed("""
       with filed as
         (insert into report (name, variant, recorded_by) values ('R1', 'L1', 'cam') returning name)
       insert into pass select name, 'drop' from filed
       """)
-      == scene.accepted
     id = scene.sign_off(cam, "L1", "drop")
 
     correct(eve, "L1", mass("100"))

@@ -4,8 +4,7 @@ import json
 import keys { KeyChecks }
 import server/scenarios
 import ./scene {
-  accepted, design, emissions_rule, file_pass, mass, refusal_of, server_keys, sign_off,
-  with_base_model,
+  design, emissions_rule, file_pass, mass, refusal_of, server_keys, sign_off, with_base_model,
 }
 
 with scenarios

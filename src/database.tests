@@ -2,7 +2,7 @@
 import keys { KeyChecks }
 import server/scenarios
 import ./scene {
-  accepted, design, emissions_rule, file_pass, refusal_of, server_keys, sign_off, try_to_revise,
+  design, emissions_rule, file_pass, refusal_of, server_keys, sign_off, try_to_revise,
   with_base_model, withdraw,
 }
 
@@ -86,15 +86,13 @@ test "a report or an approval can't be deleted, even if nothing refers to it" {
     file_pass(cam, "R1", "A")
     expect cam.delete("/reports/R1").status() == 405
     expect refusal_of("delete from report").contains("pass_report_fkey")
-    expect refusal_of("truncate report cascade") != accepted  // This refusal names no rule.
+    expect not refusal_of("truncate report cascade").is_empty()  // This refusal names no rule.
     expect cam.get("/reports/R1").status() == 200
 
-    expect refusal_of("insert into report (name, variant, recorded_by) values ('R2', 'A', 'cam')")
-      == accepted
+    scene.seed("insert into report (name, variant, recorded_by) values ('R2', 'A', 'cam')")
     expect refusal_of("delete from report where name = 'R2'").contains("report_is_kept")
 
-    expect refusal_of("insert into approval (variant, requirement) values ('A', 'audit')")
-      == accepted
+    scene.seed("insert into approval (variant, requirement) values ('A', 'audit')")
     expect refusal_of("delete from approval").contains("approval_is_kept")
   })
 }

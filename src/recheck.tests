@@ -272,23 +272,32 @@ type OtherWrite = feature | requirement | variant | report | approval | token
 // Gives a recheck much to do: A has two reports for 100 more requirements, and is approved for them
 // all, and 50 more families are approved for emissions.
 fn add_many_approvals() {
-  statements: List<Sql> = [
-    """
-      with added as
-        (insert into requirement select 'T' || at, 1 from generate_series(0, 99) at returning name)
-      insert into revision select added.name, 1, title, rule, 'cam' from added, revision
-      where revision.name = 'emissions'
-      """,
-    "insert into variant select 'F' || at, 'F' || at, 0, null, 'eve' from generate_series(1, 50) at",
-    "insert into report (name, variant, recorded_by) select name, name, 'cam' from variant",
-    "insert into pass select name, 'emissions' from report",
-    "insert into approval (variant, requirement, report) select report, requirement, report from pass",
-    "insert into report (name, variant, recorded_by) values ('R1', 'A', 'cam'), ('R2', 'A', 'cam')",
-    "insert into pass select 'R' || at, name from requirement, generate_series(1, 2) at",
-    "insert into approval (variant, requirement, report) select 'A', 'T' || at, 'R1' from generate_series(0, 99) at",
-    "insert into variant select 'M' || at, 'A', at, 'A', 'eve' from generate_series(1, 200) at",
-  ]
-  for statement in statements { expect scene.refusal_of(statement) == scene.accepted }
+  scene.seed("""
+    with added as
+      (insert into requirement select 'T' || at, 1 from generate_series(0, 99) at returning name)
+    insert into revision select added.name, 1, title, rule, 'cam' from added, revision
+    where revision.name = 'emissions'
+    """)
+  scene.seed(
+    "insert into variant select 'F' || at, 'F' || at, 0, null, 'eve' from generate_series(1, 50) at"
+  )
+  scene.seed(
+    "insert into report (name, variant, recorded_by) select name, name, 'cam' from variant"
+  )
+  scene.seed("insert into pass select name, 'emissions' from report")
+  scene.seed(
+    "insert into approval (variant, requirement, report) select report, requirement, report from pass"
+  )
+  scene.seed(
+    "insert into report (name, variant, recorded_by) values ('R1', 'A', 'cam'), ('R2', 'A', 'cam')"
+  )
+  scene.seed("insert into pass select 'R' || at, name from requirement, generate_series(1, 2) at")
+  scene.seed(
+    "insert into approval (variant, requirement, report) select 'A', 'T' || at, 'R1' from generate_series(0, 99) at"
+  )
+  scene.seed(
+    "insert into variant select 'M' || at, 'A', at, 'A', 'eve' from generate_series(1, 200) at"
+  )
 }
 
 fn Recheck.send(self, eve: TestClient, cam: TestClient, round: Int) -> Reply {

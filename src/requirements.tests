@@ -1,10 +1,7 @@
 import keys { KeyChecks }
 import tasks
 import server/scenarios
-import ./scene {
-  accepted, define, emissions_rule, refusal_of, server_keys, try_to_define, try_to_revise,
-  with_team,
-}
+import ./scene { define, emissions_rule, server_keys, try_to_define, try_to_revise, with_team }
 
 with scenarios
 with Keys, KeyChecks = server_keys()
@@ -56,12 +53,11 @@ test "of two revisions at once, one is refused, and the old rule stays on file" 
 test "there's room for 500 requirements, even if two ask for the last place at once" {
   with_team((eve, cam) => {
     define(cam, "emissions", emissions_rule)
-    expect refusal_of("""
+    scene.seed("""
       with added as
         (insert into requirement select 'T' || at, 1 from generate_series(1, 498) at returning name)
       insert into revision select added.name, 1, title, rule, 'cam' from added, revision
       """)
-      == accepted
 
     statuses = tasks.map_index(2, i => try_to_define(cam, "last{i}", emissions_rule).status())
     expect statuses.sorted() == [201, 409]

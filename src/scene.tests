@@ -140,26 +140,34 @@ pub fn withdraw(staff: TestClient, report: Str) -> Reply {
 pub data PlannedTest { model: Text, closes: List<Text> }
 pub PlannedTest is Json
 
-pub const accepted: Str = "it wasn't refused"
+// ## Straight to the database
 
-// Sends a statement straight to the database, and returns why it was refused.
-pub fn refusal_of(statement: Sql) -> Text {
+// Returns why the statement was refused, if it was.
+fn try_to_execute(statement: Sql) -> Text? {
   with db.Pool = db.new_pool(), db.Db = test_db.of_scene() {
     db.transaction(tx => tx.execute(db.unchecked(statement))) catch e {
       return "{e.status}: {e.operator_message()}"
     }
   }
 
-  accepted
+  none
+}
+
+// Adds rows that no route could, or that would take too many requests.
+pub fn seed(statement: Sql) { expect try_to_execute(statement) == none }
+
+// Sends a statement that has to be refused, and returns why it was.
+pub fn refusal_of(statement: Sql) -> Text {
+  try_to_execute(statement) else panic("the database accepted the statement")
 }
 
 fn is_refused(statement: Sql, rule: Str) -> Bool {
-  refusal = refusal_of(statement)
-  expect refusal == accepted or (refusal.starts_with("500") and refusal.contains(rule))
-  refusal != accepted
+  refusal = try_to_execute(statement) else return false
+  expect refusal.starts_with("500") and refusal.contains(rule)
+  true
 }
 
-// These three write straight to the database, with no recheck.
+// These three write as a route would that forgot its recheck.
 pub fn refuses_bare_correction(variant: Str, changes: Str) -> Bool {
   list = "[{changes}]"
   is_refused(

@@ -1,7 +1,7 @@
 import keys { KeyChecks }
 import tasks
 import server/scenarios
-import ./scene { accepted, design, mass, refusal_of, server_keys, try_to_correct, with_team }
+import ./scene { design, mass, server_keys, try_to_correct, with_team }
 
 with scenarios
 with Keys, KeyChecks = server_keys()
@@ -81,10 +81,9 @@ test "an engineer's correction is kept beside what it corrects" {
 test "a family has room for 1,000 variants, even if two ask for the last place at once" {
   with_team((eve, _) => {
     for base in ["A", "Z"] { design(eve, base, none) }
-    expect refusal_of("""
+    scene.seed("""
       insert into variant select 'M' || at, 'A', at, 'A', 'eve' from generate_series(1, 998) at
       """)
-      == accepted
 
     replies = tasks
       .map_index(2, i => {
@@ -99,8 +98,7 @@ test "a family has room for 1,000 variants, even if two ask for the last place a
 
 test "a variant has room for 100 changes, and 200 with its corrections" {
   with_team((eve, _) => {
-    expect refusal_of("insert into feature select 'F' || at from generate_series(0, 100) at")
-      == accepted
+    scene.seed("insert into feature select 'F' || at from generate_series(0, 100) at")
     changes = List.filled_by(101, at => json.object().put("feature", "F{at}").finish())
     too_many = `{"name":"A","changes":[` + changes.join(",") + "]}"
     expect eve.post("/variants", too_many).text_at("field") == "changes"
