@@ -140,6 +140,19 @@ pub fn withdraw(staff: TestClient, report: Str) -> Reply {
 pub data PlannedTest { model: Text, closes: List<Text> }
 pub PlannedTest is Json
 
+pub fn plan_in_words(tests_json: Str) -> Text {
+  json.decode<List<PlannedTest>>(tests_json)
+    .map(one => "{one.model} closes {one.closes.join(" ")}")
+    .join(", ")
+}
+
+pub fn drop_plan(client: TestClient, variant: Str, no_sample: List<Text> = []) -> Text {
+  query = no_sample.map(name => "&no_sample={name}").join("")
+  plan_in_words(
+    client.get("/variants/{variant}/test-plan?requirement=drop{query}").json_at("items.0.tests")
+  )
+}
+
 // ## Straight to the database
 
 // Returns why the statement was refused, if it was.

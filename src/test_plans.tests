@@ -1,7 +1,6 @@
-import json
 import keys { KeyChecks }
 import server/scenarios { TestClient }
-import ./scene { PlannedTest, design, file_failure, file_pass, mass, server_keys, with_base_model }
+import ./scene { design, drop_plan, file_failure, file_pass, mass, server_keys, with_base_model }
 
 with scenarios
 with Keys, KeyChecks = server_keys()
@@ -50,19 +49,6 @@ fn with_two_families(steps: fn(TestClient, TestClient)) {
   })
 }
 
-fn in_words(tests_json: Str) -> Text {
-  json.decode<List<PlannedTest>>(tests_json)
-    .map(one => "{one.model} closes {one.closes.join(" ")}")
-    .join(", ")
-}
-
-fn drop_plan(client: TestClient, variant: Str, no_sample: List<Text> = []) -> Text {
-  query = no_sample.map(name => "&no_sample={name}").join("")
-  in_words(
-    client.get("/variants/{variant}/test-plan?requirement=drop{query}").json_at("items.0.tests")
-  )
-}
-
 test "others are suggested in place of a model with no sample, for that request alone" {
   with_two_families((eve, _) => {
     expect drop_plan(eve, "C") == "C closes C D E"
@@ -92,7 +78,7 @@ test "the list holds for every requirement, on every page" {
     path = "/variants/C/test-plan?no_sample=C&limit=1"
     first = eve.get(path)
     expect first.int_at("items.size") == 1 and first.text_at("items.0.requirement") == "drop"
-    expect in_words(first.json_at("items.0.tests")) == "B closes C D, E closes E"
+    expect scene.plan_in_words(first.json_at("items.0.tests")) == "B closes C D, E closes E"
 
     second = eve.get("{path}&after={first.text_at("next")}")
     expect second.json_at("items")
