@@ -4,12 +4,13 @@ import keys { KeyChecks }
 import tasks
 import server/scenarios { Reply, TestClient, set_peer }
 import ./scene {
-  define, design, emissions_rule, file_pass, mass, server_keys, try_to_approve, try_to_correct,
-  try_to_revise, with_base_model, withdraw,
+  define, design, emissions_rule, file_pass, mass, seed, server_keys, try_to_approve,
+  try_to_correct, try_to_revise, with_base_model, withdraw,
 }
 
 with scenarios
 with Keys, KeyChecks = server_keys()
+with Progress = Flag {}
 
 // A slow database stands in for a large family: the withdrawal takes many seconds.
 test "a long withdrawal gets through while someone keeps approving on its report" {
@@ -35,38 +36,53 @@ test "a long withdrawal gets through while someone keeps approving on its report
   })
 }
 
-type Recheck = withdrawal | correction | revision | failure
+// Each kind of write that rechecks approvals, and the status that it gets once it's saved.
+table Recheck | saved_status: Int {
+  withdrawal  | 200
+  correction  | 201
+  revision    | 201
+  failure     | 201
+}
+
 type OtherWrite = feature | requirement | variant | report | approval | token
 
 // Gives a recheck much to do: A has two reports for 100 more requirements, and is approved for them
 // all, and 50 more families are approved for emissions.
 fn add_many_approvals() {
-  scene.seed("""
+  seed("""
     with added as
       (insert into requirement select 'T' || at, 1 from generate_series(0, 99) at returning name)
     insert into revision select added.name, 1, title, rule, 'cam' from added, revision
     where revision.name = 'emissions'
     """)
-  scene.seed(
-    "insert into variant select 'F' || at, 'F' || at, 0, null, 'eve' from generate_series(1, 50) at"
-  )
-  scene.seed(
-    "insert into report (name, variant, recorded_by) select name, name, 'cam' from variant"
-  )
-  scene.seed("insert into pass select name, 'emissions' from report")
-  scene.seed(
-    "insert into approval (variant, requirement, report) select report, requirement, report from pass"
-  )
-  scene.seed(
-    "insert into report (name, variant, recorded_by) values ('R1', 'A', 'cam'), ('R2', 'A', 'cam')"
-  )
-  scene.seed("insert into pass select 'R' || at, name from requirement, generate_series(1, 2) at")
-  scene.seed(
-    "insert into approval (variant, requirement, report) select 'A', 'T' || at, 'R1' from generate_series(0, 99) at"
-  )
-  scene.seed(
-    "insert into variant select 'M' || at, 'A', at, 'A', 'eve' from generate_series(1, 200) at"
-  )
+  seed("""
+    insert into variant select 'F' || at, 'F' || at, 0, null, 'eve' from generate_series(1, 50) at
+    """)
+  seed("insert into report (name, variant, recorded_by) select name, name, 'cam' from variant")
+  seed("insert into pass select name, 'emissions' from report")
+  seed("""
+    insert into approval (variant, requirement, report) select report, requirement, report from pass
+    """)
+  seed("""
+    insert into report (name, variant, recorded_by) values ('R1', 'A', 'cam'), ('R2', 'A', 'cam')
+    """)
+  seed("insert into pass select 'R' || at, name from requirement, generate_series(1, 2) at")
+  seed("""
+    insert into approval (variant, requirement, report)
+    select 'A', 'T' || at, 'R1' from generate_series(0, 99) at
+    """)
+  seed("insert into variant select 'M' || at, 'A', at, 'A', 'eve' from generate_series(1, 200) at")
+}
+
+// A slow database stands in for a large family, and eve and cam wait as long as it takes. A third
+// account, ann, sends nothing.
+fn with_long_rechecks(steps: fn(TestClient, TestClient)) {
+  with_base_model((eve, cam) => {
+    _ = scene.hire("ann", :engineer)
+    add_many_approvals()
+    set_peer("sql", :slow(200ms))
+    steps(eve.with_timeout(1h), cam.with_timeout(1h))
+  })
 }
 
 fn Recheck.send(self, eve: TestClient, cam: TestClient, round: Int) -> Reply {
@@ -90,6 +106,7 @@ fn OtherWrite.send(self, eve: TestClient, cam: TestClient, round: Int) -> Reply 
   }
 }
 
+// Tells the callers who keep on sending that the rechecks are over.
 port Progress {
   is_done() -> Bool
   finish()
@@ -112,20 +129,14 @@ fn until_done(work: fn(Int)) {
 }
 
 // Each recheck takes longer than the 30 s that a request usually has.
-test "long rechecks get through one after another, and so does every write and read beside them"
-    with Progress = Flag {} {
+test "long rechecks get through one after another, and so does every write and read beside them" {
   set_time_limit(5m)
   kind = each(Recheck.all)
-  with_base_model((engineer, staff) => {
-    (eve, cam) = (engineer.with_timeout(1h), staff.with_timeout(1h))
-    _ = scene.hire("ann", :engineer)
-    add_many_approvals()
-    set_peer("sql", :slow(200ms))
-
+  with_long_rechecks((eve, cam) => {
     _ = tasks.all(
       () => {
         for round in 1..=2 {
-          expect kind.send(eve, cam, round).status() == if kind == :withdrawal { 200 } else { 201 }
+          expect kind.send(eve, cam, round).status() == kind.saved_status
         }
 
         Progress.finish()
@@ -144,51 +155,31 @@ test "long rechecks get through one after another, and so does every write and r
 
 // ## What can't wait for a recheck
 
-// A few seconds into a long write, runs `meanwhile`, which has to finish first. Returns both
-// answers.
-fn during<A: Owned>(
-  long_write: concurrent fn() -> Reply,
-  meanwhile: concurrent fn() -> A,
-) -> (Reply, A) {
-  set_peer("sql", :slow(200ms))
-  ((reply, saved_at), (answer, answered_at)) = tasks.all(
+// A few seconds into a long write, runs `meanwhile`, which has to finish first. Returns the write's
+// reply.
+fn during(long_write: concurrent fn() -> Reply, meanwhile: concurrent fn()) -> Reply {
+  ((reply, saved_at), finished_at) = tasks.all(
     () => (long_write(), Clock.now()),
     () => {
       _ = tasks.sleep(5s)
-      (meanwhile(), Clock.now())
+      meanwhile()
+      Clock.now()
     },
   )
 
-  expect answered_at < saved_at
-  (reply, answer)
-}
-
-test "a token is ended while its account has a long correction under way" {
-  with_base_model((eve, _) => {
-    add_many_approvals()
-    (correction, _) = during(
-      () => try_to_correct(eve.with_timeout(1h), "A", mass("1")),
-      () => {
-        expect scene.admin().with_timeout(20s).delete("/accounts/eve/token").end is :status(204)
-        expect eve.get("/variants/A").status() == 401
-      },
-    )
-
-    expect correction.status() == 201
-  })
+  expect finished_at < saved_at
+  reply
 }
 
 // Each kind leaves its author's name on some row, and so holds that account until it commits.
 test "a token is ended or replaced within 20 s, whichever recheck its account has under way" {
   set_time_limit(5m)
   (kind, is_replaced) = (each(Recheck.all), each(false, true))
-  with_base_model((engineer, staff) => {
-    (eve, cam) = (engineer.with_timeout(1h), staff.with_timeout(1h))
+  with_long_rechecks((eve, cam) => {
     (name, author) = if kind == :correction { ("eve", eve) } else { ("cam", cam) }
     (admin, path) = (scene.admin().with_timeout(20s), "/accounts/{name}/token")
-    add_many_approvals()
 
-    (recheck, _) = during(
+    recheck = during(
       () => kind.send(eve, cam, 1),
       () => {
         if is_replaced {
@@ -203,17 +194,14 @@ test "a token is ended or replaced within 20 s, whichever recheck its account ha
       },
     )
 
-    expect recheck.status() == if kind == :withdrawal { 200 } else { 201 }
+    expect recheck.status() == kind.saved_status
   })
 }
 
 test "approvals that wait for a long recheck hold up no read, and no ending of a token" {
   callers = each(13, 50)
-  with_base_model((eve, staff) => {
-    cam = staff.with_timeout(1h)
-    _ = scene.hire("ann", :engineer)
+  with_long_rechecks((eve, cam) => {
     design(eve, "Z", none)
-    add_many_approvals()
 
     _ = tasks.all(
       () => tasks.map_index(callers, _ => {
@@ -239,16 +227,10 @@ test "approvals that wait for a long recheck hold up no read, and no ending of a
 
 // There are more of each kind than the server has connections. Some wait for the recheck's locks,
 // and some for the pause in which it runs alone.
-test "whichever writes wait for whichever recheck, reads are answered and tokens are ended"
-    with Progress = Flag {} {
+test "whichever writes wait for whichever recheck, reads are answered and tokens are ended" {
   set_time_limit(5m)
   kind = each(Recheck.all)
-  with_base_model((engineer, staff) => {
-    (eve, cam) = (engineer.with_timeout(1h), staff.with_timeout(1h))
-    _ = scene.hire("ann", :engineer)
-    add_many_approvals()
-    set_peer("sql", :slow(200ms))
-
+  with_long_rechecks((eve, cam) => {
     _ = tasks.all(
       () => {
         _ = tasks.all(
@@ -256,7 +238,7 @@ test "whichever writes wait for whichever recheck, reads are answered and tokens
             // Its repeats wait for it. But a repeated correction would be another long recheck.
             repeats = if kind == :correction { 0 } else { 17 }
             statuses = tasks.map_index(1 + repeats, _ => kind.send(eve, cam, 1).status())
-            expect statuses.min() == if kind == :withdrawal { 200 } else { 201 }
+            expect statuses.min() == kind.saved_status
             expect statuses.count(status => status == 409) == repeats
           },
           () => tasks.map_index(17, _ => {
@@ -285,13 +267,9 @@ test "whichever writes wait for whichever recheck, reads are answered and tokens
   })
 }
 
-test "tokens that are ended together don't wait for a recheck that's running alone"
-    with Progress = Flag {} {
-  with_base_model((engineer, staff) => {
-    (eve, cam) = (engineer.with_timeout(1h), staff.with_timeout(1h))
+test "tokens that are ended together don't wait for a recheck that's running alone" {
+  with_long_rechecks((eve, cam) => {
     for at in 0..6 { _ = scene.hire("a{at}", :engineer) }
-    add_many_approvals()
-    set_peer("sql", :slow(200ms))
 
     _ = tasks.all(
       () => {
