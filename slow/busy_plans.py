@@ -5,16 +5,16 @@ import os, sys, time
 from concurrent.futures import ThreadPoolExecutor
 
 sys.path.insert(0, os.path.join(os.path.dirname(__file__), "..", "test"))
-from harness import hire, ok, server, timed
+from harness import add_line, changes_to, hire, ok, server, timed, tolerances
 
 NUMBERS = [f"n{at}" for at in range(20)]
 
 
 def define(cam, prefix, numbers):
     tests = [f"{prefix}{at:02}" for at in range(100)]
-    tolerances = [{"feature": name, "limit": 5, "kind": "percent"} for name in numbers]
+    rule = {"invalidated_by": ["case"], "tolerances": tolerances(numbers)}
     for name in tests:
-        ok(cam, "/requirements", {"name": name, "title": "A test", "rule": {"invalidated_by": ["case"], "tolerances": tolerances}})
+        ok(cam, "/requirements", {"name": name, "title": "A test", "rule": rule})
     return tests
 
 
@@ -33,9 +33,7 @@ with server():
     for name in ["mass"] + NUMBERS:
         ok(cam, "/features", {"name": name, "unit": "g"})
 
-    line = [f"L{at}" for at in range(1000)]
-    for parent, name in zip([None] + line, line):
-        ok(eve, "/variants", {"name": name, "parent": parent, "changes": [{"feature": "mass", "value": 100}]})
+    add_line(eve, [f"L{at}" for at in range(1000)])
     ok(cam, "/reports", {"name": "P", "variant": "L0", "requirements": define(cam, "T", ["mass"])})
     timed("a covered line", eve, "/variants/L0/test-plan")
 
@@ -51,9 +49,7 @@ with server():
 
     # These requirements come first by name, and so fill the first page.
     models = [f"M{at}" for at in range(1000)]
-    ok(eve, "/variants", {"name": "M0", "changes": [{"feature": name, "value": 100} for name in NUMBERS]})
-    for parent, name in zip(models, models[1:750]):
-        ok(eve, "/variants", {"name": name, "parent": parent, "changes": []})
+    add_line(eve, models[:750], lambda at: changes_to(100, NUMBERS) if at == 0 else [])
     for name in models[750:]:
         ok(eve, "/variants", {"name": name, "parent": "M749", "changes": [{"feature": "case"}]})
     ok(cam, "/reports", {"name": "F", "variant": "M0", "failed": define(cam, "A", NUMBERS)})

@@ -7,7 +7,7 @@ import os, sys, time
 from concurrent.futures import ThreadPoolExecutor
 
 sys.path.insert(0, os.path.join(os.path.dirname(__file__), "..", "test"))
-from harness import call, hire, ok, server, sql, timed
+from harness import add_line, call, hire, ok, server, sql, timed, tolerances
 
 
 def names(prefix, count):
@@ -16,10 +16,7 @@ def names(prefix, count):
 
 NUMBERS, PARTS, TESTS, MODELS = names("n", 100), names("p", 100), names("t", 500), names("m", 1000)
 BASE, LAST, NOTE = MODELS[0], MODELS[-1], "x" * 500
-RULE = {
-    "invalidated_by": PARTS,
-    "tolerances": [{"feature": name, "limit": 10, "kind": "percent"} for name in NUMBERS[:20]],
-}
+RULE = {"invalidated_by": PARTS, "tolerances": tolerances(NUMBERS[:20], limit=10)}
 
 
 def changes(value):
@@ -34,8 +31,7 @@ def fill(eve, cam):
         ok(cam, "/features", {"name": name})
     for name in TESTS:
         ok(cam, "/requirements", {"name": name, "title": NOTE, "rule": RULE})
-    for at, (parent, name) in enumerate(zip([None] + MODELS, MODELS[:-1])):
-        ok(eve, "/variants", {"name": name, "parent": parent, "changes": changes(10_000 + at)})
+    add_line(eve, MODELS[:-1], lambda at: changes(10_000 + at))
     timed("a variant", eve, "/variants", {"name": LAST, "parent": MODELS[-2], "changes": changes(10_999)})
     timed("a correction under no approvals", eve, f"/variants/{LAST}/corrections", {"changes": changes(11_000)})
 

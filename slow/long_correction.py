@@ -5,16 +5,14 @@ import os, sys, time
 from concurrent.futures import ThreadPoolExecutor
 
 sys.path.insert(0, os.path.join(os.path.dirname(__file__), "..", "test"))
-from harness import ADMIN_TOKEN, call, hire, ok, server, sql
+from harness import ADMIN_TOKEN, DROP_RULE, add_line, call, hire, ok, server, sql
 
 TESTS = [f"T{at:03}" for at in range(500)]
-RULE = {"invalidated_by": ["case"], "tolerances": [{"feature": "mass", "limit": 5, "kind": "percent"}]}
 
 
 def add_large_family(eve, cam, prefix):
     models = [f"{prefix}{at}" for at in range(1000)]
-    for parent, name in zip([None] + models, models):
-        ok(eve, "/variants", {"name": name, "parent": parent, "changes": [{"feature": "mass", "value": 100}]})
+    add_line(eve, models)
     for at in range(5):
         ok(cam, "/reports", {"name": f"R{at}-{prefix}", "variant": models[0], "requirements": TESTS[at::5]})
     sql(f"""insert into approval (variant, requirement, report)
@@ -37,7 +35,7 @@ with server(), ThreadPoolExecutor(51) as pool:
     ok(cam, "/features", {"name": "mass", "unit": "g"})
     ok(cam, "/features", {"name": "case"})
     for name in TESTS:
-        ok(cam, "/requirements", {"name": name, "title": "A test", "rule": RULE})
+        ok(cam, "/requirements", {"name": name, "title": "A test", "rule": DROP_RULE})
     ok(hire("zoe", "engineer"), "/variants", {"name": "Z", "changes": []})
 
     for prefix, callers, is_replaced in [("M", 13, False), ("N", 50, True)]:

@@ -4,10 +4,10 @@ them again, and has a withdrawn report of each kind too. It needs the same as la
 import os, sys
 
 sys.path.insert(0, os.path.join(os.path.dirname(__file__), "..", "test"))
-from harness import add_failures, hire, ok, server, sql, timed
+from harness import add_failures, add_line_in_bulk, changes_to, hire, ok, server, sql, timed, tolerances
 
 NUMBERS, TESTS = [f"n{at:063}" for at in range(20)], [f"t{at:063}" for at in range(100)]
-RULE = {"invalidated_by": [], "tolerances": [{"feature": name, "limit": 10, "kind": "percent"} for name in NUMBERS]}
+RULE = {"invalidated_by": [], "tolerances": tolerances(NUMBERS, limit=10)}
 
 
 def file_from_m2_on(prefix, table, stands):
@@ -28,9 +28,8 @@ with server():
         ok(cam, "/features", {"name": name, "unit": "g"})
     for name in TESTS:
         ok(cam, "/requirements", {"name": name, "title": "A test", "rule": RULE})
-    ok(eve, "/variants", {"name": "M0", "changes": [{"feature": name, "value": 100} for name in NUMBERS]})
+    add_line_in_bulk(eve, 1000, changes_to(100, NUMBERS))
     ok(cam, "/reports", {"name": "first", "variant": "M0", "requirements": TESTS})
-    sql("insert into variant select 'M' || at, 'M0', at, 'M' || at - 1, 'eve' from generate_series(1, 999) at")
 
     file_from_m2_on("A", "failure", stands=False)
     file_from_m2_on("B", "pass", stands=False)

@@ -4,16 +4,12 @@ needs a test of its own. It needs the same as largest.py."""
 import os, sys
 
 sys.path.insert(0, os.path.join(os.path.dirname(__file__), "..", "test"))
-from harness import hire, ok, server, timed
+from harness import add_line, changes_to, hire, ok, server, timed, tolerances
 
 NUMBERS, TESTS = [f"n{at:063}" for at in range(20)], [f"t{at:063}" for at in range(100)]
-RULE = {"invalidated_by": [], "tolerances": [{"feature": name, "limit": 5, "kind": "absolute"} for name in NUMBERS]}
+RULE = {"invalidated_by": [], "tolerances": tolerances(NUMBERS, kind="absolute")}
 MODELS = [f"M{at}" for at in range(1000)]
 LINE, LEAVES = MODELS[:500], MODELS[500:]
-
-
-def changes(value):
-    return [{"feature": name, "value": value} for name in NUMBERS]
 
 
 def plans(label, eve, no_sample):
@@ -29,11 +25,9 @@ with server():
         ok(cam, "/requirements", {"name": name, "title": "A test", "rule": RULE})
 
     # M0 reaches the rest of the line, and all of those reach the leaves, but M0 doesn't.
-    ok(eve, "/variants", {"name": "M0", "changes": changes(100)})
-    for parent, name in zip(LINE, LINE[1:]):
-        ok(eve, "/variants", {"name": name, "parent": parent, "changes": changes(105)})
+    add_line(eve, LINE, lambda at: changes_to(100 if at == 0 else 105, NUMBERS))
     for name in LEAVES:
-        ok(eve, "/variants", {"name": name, "parent": LINE[-1], "changes": changes(110)})
+        ok(eve, "/variants", {"name": name, "parent": LINE[-1], "changes": changes_to(110, NUMBERS)})
 
     shortest = [{"model": "M1", "closes": MODELS[1:]}, {"model": "M0", "closes": ["M0"]}]
     assert plans("a plan with every sample", eve, []) == [shortest] * 100

@@ -2,10 +2,10 @@
 """Every read that loads a family gives sixteen callers at once the answer that it gives one. The
 family is a line of 1,000, and each has the most changes that it can."""
 from concurrent.futures import ThreadPoolExecutor
-from harness import call, hire, ok, server, sql
+from harness import add_line_in_bulk, call, hire, ok, server, sql, tolerances
 
 NUMBERS, TESTS = [f"n{at:063}" for at in range(200)], [f"T{at}" for at in range(30)]
-RULE = {"invalidated_by": [], "tolerances": [{"feature": NUMBERS[0], "limit": 5, "kind": "percent"}]}
+RULE = {"invalidated_by": [], "tolerances": tolerances(NUMBERS[:1])}
 
 with server(), ThreadPoolExecutor(16) as pool:
     eve, cam = hire("eve", "engineer"), hire("cam", "compliance")
@@ -13,9 +13,8 @@ with server(), ThreadPoolExecutor(16) as pool:
         ok(cam, "/features", {"name": name, "unit": "g"})
     for name in TESTS:
         ok(cam, "/requirements", {"name": name, "title": "A test", "rule": RULE})
-    ok(eve, "/variants", {"name": "M0", "changes": []})
-    sql("""insert into variant select 'M' || at, 'M0', at, 'M' || at - 1, 'eve' from generate_series(1, 999) at;
-           alter table design_change disable trigger correction_cuts_off_no_approval;
+    add_line_in_bulk(eve, 1000, [])
+    sql("""alter table design_change disable trigger correction_cuts_off_no_approval;
            insert into design_change (variant, feature, value, recorded_by)
            select variant.name, feature.name, 100, 'eve' from variant, feature;
            alter table design_change enable trigger correction_cuts_off_no_approval;

@@ -1,7 +1,7 @@
 #!/usr/bin/env python3
 """A withdrawal gets its turn while others keep approving on the same report."""
 from concurrent.futures import ThreadPoolExecutor
-from harness import call, hire, ok, server
+from harness import add_line, call, hire, ok, server
 
 with server(), ThreadPoolExecutor(4) as pool:
     eve, cam = hire("eve", "engineer"), hire("cam", "compliance")
@@ -9,8 +9,7 @@ with server(), ThreadPoolExecutor(4) as pool:
     rule = {"invalidated_by": [], "tolerances": []}
     for name in tests:
         ok(cam, "/requirements", {"name": name, "title": "A test", "rule": rule})
-    for parent, name in zip([None] + models, models):
-        ok(eve, "/variants", {"name": name, "parent": parent, "changes": []})
+    add_line(eve, models, lambda _: [])
     ok(cam, "/reports", {"name": "R", "variant": "M0", "requirements": tests})
 
     sent = [

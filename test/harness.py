@@ -47,6 +47,30 @@ def sql(statement):
     )
 
 
+def tolerances(features, limit=5, kind="percent"):
+    return [{"feature": name, "limit": limit, "kind": kind} for name in features]
+
+
+DROP_RULE = {"invalidated_by": ["case"], "tolerances": tolerances(["mass"])}
+
+
+def changes_to(value, features):
+    return [{"feature": name, "value": value} for name in features]
+
+
+def add_line(engineer, names, changes_at=lambda at: changes_to(100, ["mass"])):
+    """Adds a family in which each model is the child of the one before. By default, all weigh 100 g."""
+    for at, (parent, name) in enumerate(zip([None] + names, names)):
+        ok(engineer, "/variants", {"name": name, "parent": parent, "changes": changes_at(at)})
+
+
+def add_line_in_bulk(engineer, size, base_changes):
+    """Like add_line, but quicker. The models are M0, M1 and so on, and only M0 has any changes."""
+    ok(engineer, "/variants", {"name": "M0", "changes": base_changes})
+    sql(f"""insert into variant select 'M' || at, 'M0', at, 'M' || at - 1, recorded_by
+            from variant, generate_series(1, {size - 1}) at where name = 'M0' order by at""")
+
+
 def add_failures(rows):
     """Adds failures that block no approval. The database's check of that takes 10 ms for each."""
     sql(f"""alter table failure disable trigger failure_blocks_no_approval;

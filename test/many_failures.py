@@ -1,14 +1,13 @@
 #!/usr/bin/env python3
 """A line of 1,000 approved variants has 50,000 passes on its base, and fails halfway down. Then
 its lower half gets 50,000 more failures, and can still be retested."""
-from harness import add_failures, hire, ok, server, sql
+from harness import DROP_RULE, add_failures, add_line, hire, ok, server, sql
 
 with server():
     eve, cam = hire("eve", "engineer"), hire("cam", "compliance")
     ok(cam, "/features", {"name": "mass", "unit": "g"})
     ok(cam, "/features", {"name": "case"})
-    rule = {"invalidated_by": ["case"], "tolerances": [{"feature": "mass", "limit": 5, "kind": "percent"}]}
-    ok(cam, "/requirements", {"name": "drop", "title": "Drop test", "rule": rule})
+    ok(cam, "/requirements", {"name": "drop", "title": "Drop test", "rule": DROP_RULE})
 
     def file(name, variant, outcome):
         return ok(cam, "/reports", {"name": name, "variant": variant, outcome: ["drop"]})["approvals"]
@@ -23,8 +22,7 @@ with server():
         return ok(eve, "/variants/V499/coverage")["covered"][0]["doubted_by"]
 
     models = [f"V{at}" for at in range(1000)]
-    for parent, name in zip([None] + models, models):
-        ok(eve, "/variants", {"name": name, "parent": parent, "changes": [{"feature": "mass", "value": 100}]})
+    add_line(eve, models)
     file("P0", "V0", "requirements")
     ids = [approve(name)["id"] for name in models]
     sql("""insert into report (name, variant, recorded_by)

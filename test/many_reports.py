@@ -1,19 +1,17 @@
 #!/usr/bin/env python3
 """A line of 1,000 approved variants has 50,000 reports for one requirement on its base. A
 withdrawal, a revision and a correction all get through."""
-from harness import hire, ok, server, sql
+from harness import DROP_RULE, add_line, hire, ok, server, sql
 
 with server():
     eve, cam = hire("eve", "engineer"), hire("cam", "compliance")
     ok(cam, "/features", {"name": "mass", "unit": "g"})
     ok(cam, "/features", {"name": "case"})
-    tolerance = {"feature": "mass", "limit": 5, "kind": "percent"}
-    drop = {"title": "Drop test", "rule": {"invalidated_by": ["case"], "tolerances": [tolerance]}}
+    drop = {"title": "Drop test", "rule": DROP_RULE}
     ok(cam, "/requirements", {"name": "drop", **drop})
 
     models = [f"V{at}" for at in range(1000)]
-    for parent, name in zip([None] + models, models):
-        ok(eve, "/variants", {"name": name, "parent": parent, "changes": [{"feature": "mass", "value": 100}]})
+    add_line(eve, models)
     ok(cam, "/reports", {"name": "R0", "variant": "V0", "requirements": ["drop"]})
     ids = [ok(cam, "/approvals", {"variant": name, "requirement": "drop"})["id"] for name in models]
     sql("""insert into report (name, variant, recorded_by)

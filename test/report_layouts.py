@@ -6,7 +6,7 @@ Each layout has its own requirement, with the most tolerances and the longest na
 sets how many reports each has.
 """
 import random, sys
-from harness import hire, ok, server, sql
+from harness import add_line_in_bulk, changes_to, hire, ok, server, sql, tolerances
 
 COUNT = int(sys.argv[1]) if sys.argv[1:] else 20_000
 SIZE, CUT = 1000, 600
@@ -50,15 +50,13 @@ with server():
     for name in numbers:
         ok(cam, "/features", {"name": name, "unit": "g"})
     ok(cam, "/features", {"name": "case"})
-    tolerances = [{"feature": name, "limit": 5, "kind": "percent"} for name in numbers]
-    requirement = {"title": "A test", "rule": {"invalidated_by": ["case"], "tolerances": tolerances}}
+    requirement = {"title": "A test", "rule": {"invalidated_by": ["case"], "tolerances": tolerances(numbers)}}
     for layout in LAYOUTS:
         ok(cam, "/requirements", {"name": layout, **requirement})
 
-    ok(eve, "/variants", {"name": "M0", "changes": [{"feature": name, "value": 100} for name in numbers]})
+    add_line_in_bulk(eve, SIZE, changes_to(100, numbers))
     ok(cam, "/reports", {"name": "first", "variant": "M0", "requirements": list(LAYOUTS)})
-    sql(f"""insert into variant select 'M' || at, 'M0', at, 'M' || at - 1, 'eve' from generate_series(1, {SIZE - 1}) at;
-            insert into approval (variant, requirement, report) select name, requirement, report from variant, pass""")
+    sql("insert into approval (variant, requirement, report) select name, requirement, report from variant, pass")
 
     newest = {}
     for layout, draw in LAYOUTS.items():

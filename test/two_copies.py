@@ -2,7 +2,7 @@
 """Two copies of the server share a database. No approval outlasts a withdrawal, a correction, a
 revision or a failure that it races."""
 from concurrent.futures import ThreadPoolExecutor
-from harness import PORT, call, hire, ok, server
+from harness import PORT, call, changes_to, hire, ok, server, tolerances
 
 with server(), server(PORT + 1), ThreadPoolExecutor(9) as pool:
     eve, cam = hire("eve", "engineer"), hire("cam", "compliance")
@@ -36,11 +36,10 @@ with server(), server(PORT + 1), ThreadPoolExecutor(9) as pool:
     ok(cam, "/features", {"name": "mass", "unit": "g"})
 
     def allowing(grams):
-        tolerances = [{"feature": "mass", "limit": grams, "kind": "absolute"}]
-        return {"title": "A test", "rule": {**rule, "tolerances": tolerances}}
+        return {"title": "A test", "rule": {**rule, "tolerances": tolerances(["mass"], grams, "absolute")}}
 
     def weighing(grams):
-        return {"changes": [{"feature": "mass", "value": grams}]}
+        return {"changes": changes_to(grams, ["mass"])}
 
     for turn in range(27):
         base, test, models = f"B{turn}", f"T{turn}", [f"B{turn}.{at}" for at in range(8)]
