@@ -1,5 +1,5 @@
 // Which passes a failure keeps from counting, for one requirement.
-import ./evidence { Report }
+import ./evidence { Report, Results }
 import ./family { Family, Model, ancestry_is_a_line }
 
 // ## The definition
@@ -69,4 +69,26 @@ pub fn Barrier.stops(self, pass: Report) -> Bool {
 
 pub fn Barrier.stops_new_pass_on(self, tested: Model) -> Bool {
   @failure is some(failure) and tested < failure.tested
+}
+
+// Returns the models that a pass of their own covers. Only a model's own failures can block that,
+// so a plan can ask this once for the whole family.
+pub fn models_that_pass(family: Family, results: Results) -> Set<Model> {
+  claim every model: Model {
+    result.has(model) == any pass in results.passes {
+      pass.tested == model
+        and not pass.is_withdrawn
+        and not is_blocked(family, results.failures, pass, model)
+    }
+  }
+
+  current = results.passes.filter(pass => {
+    not pass.is_withdrawn and results.failures.all(failure => {
+      failure.is_withdrawn
+        or failure.tested != pass.tested
+        or failure.filing_order <= pass.filing_order
+    })
+  })
+
+  Set.of(current.map(pass => pass.tested))
 }

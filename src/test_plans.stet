@@ -13,8 +13,9 @@ import ./evidence { Results }
 import ./family { Family, Model }
 import ./load
 import ./names { Name }
-import ./plan { Suggestion }
+import ./plan
 import ./requirements { Requirement, Selection }
+import ./set_cover { Suggestion }
 import ./variants { InFamily, Place }
 
 // A page of the largest plans takes many seconds, and may have to wait its turn.
