@@ -55,8 +55,12 @@ fn models_to_close(reach: Reach, failures: [Report], model: Model) -> List<Model
 // ## Doing without some models
 
 // Only a model with no sample could close it.
-spec fn is_stranded(gap: Gap, no_sample: Set<Model>) -> Bool {
+pub spec fn is_stranded(gap: Gap, no_sample: Set<Model>) -> Bool {
   every source in gap.sources { no_sample.has(source) }
+}
+
+pub fn stranded_among(gaps: [Gap], no_sample: Set<Model>) -> List<Gap> {
+  gaps.filter(gap => gap.sources.all(source => no_sample.has(source)))
 }
 
 spec fn is_what_remains(left: Gap, gap: Gap, models: Set<Model>) -> Bool {
@@ -77,6 +81,7 @@ pub fn leaving_out(take gaps: List<Gap>, models: Set<Model>) -> List<Gap> {
     is_stranded(gap, models) or any left in result { is_what_remains(left, gap, models) }
   }
 
+  // This changes no answer. Most plans leave nothing out, and so needn't go through every source.
   if models.is_empty() { return gaps }
 
   for at in 0..gaps.size {

@@ -3,8 +3,8 @@
 import ./carry { Reach }
 import ./evidence { Report, Results, is_covered }
 import ./family { Model }
-import ./gap_search { gaps_among, leaving_out, would_close }
-import ./set_cover { Suggestion, cover, lists_none_under_two }
+import ./gap_search { gaps_among, is_stranded, leaving_out, stranded_among, would_close }
+import ./set_cover { Gap, Suggestion, cover, has_no_spare, is_shared_out, lists_none_under_two }
 
 spec fn could_close_without(
   reach: Reach,
@@ -84,45 +84,52 @@ pub fn suggest(
     }
   }
 
-  family_size = reach.family.variants.size
   gaps = gaps_among(reach, results, wanted)
 
   // A gap that no model with a sample could close still gets a test, or the plan would leave it
   // open.
-  stranded = gaps.filter(gap => gap.sources.all(source => no_sample.has(source)))
-  prove every gap in stranded {
-    not could_close_without(reach, results.failures, no_sample, gap.model)
-  }
+  stranded = stranded_among(gaps, no_sample)
+  testable = leaving_out(gaps, no_sample)
 
-  preferred = cover(leaving_out(gaps, no_sample), family_size)
+  family_size = reach.family.variants.size
+  preferred = cover(testable, family_size)
   last_resorts = cover(stranded, family_size)
 
-  // The two parts share no model and no gap, so a test that one part needs is needed in the whole.
-  prove every suggestion in preferred {
-    not no_sample.has(suggestion.model) and every model in suggestion.closes {
-      could_close_without(reach, results.failures, no_sample, model)
-    }
-  }
-
-  prove every suggestion in last_resorts {
-    no_sample.has(suggestion.model) and every model in suggestion.closes {
-      not could_close_without(reach, results.failures, no_sample, model)
-    }
-  }
-
-  prove every at, suggestion in preferred {
-    any model in suggestion.closes {
-      no_other_closes(reach, results.failures, no_sample, preferred, at, model)
-    }
-  }
-
-  prove every at, suggestion in last_resorts {
-    any model in suggestion.closes {
-      no_other_closes(reach, results.failures, no_sample, last_resorts, at, model)
-    }
-  }
-
+  proof covering_gives_a_part(reach, results.failures, no_sample, true, testable, preferred)
+  proof covering_gives_a_part(reach, results.failures, no_sample, false, stranded, last_resorts)
   preferred + last_resorts
+}
+
+// A plan has two parts: the tests of models with a sample, and those of models with none. They
+// share no model and no gap, so a test that one part needs is needed in the whole.
+proof fn covering_gives_a_part(
+  reach: Reach,
+  failures: [Report],
+  no_sample: Set<Model>,
+  has_samples: Bool,
+  gaps: [Gap],
+  part: [Suggestion],
+) {
+  require every gap in gaps {
+    every source: Model {
+      gap.sources.has(source)
+        == (would_close(reach, failures, source, gap.model)
+          and not (has_samples and no_sample.has(source)))
+    }
+  }
+
+  require has_samples or every gap in gaps { is_stranded(gap, no_sample) }
+  require is_shared_out(gaps, part), has_no_spare(gaps, part)
+
+  claim every suggestion in part {
+    no_sample.has(suggestion.model) != has_samples and every model in suggestion.closes {
+      could_close_without(reach, failures, no_sample, model) == has_samples
+    }
+  }
+
+  claim every at, suggestion in part {
+    any model in suggestion.closes { no_other_closes(reach, failures, no_sample, part, at, model) }
+  }
 }
 
 spec fn has_passed(results: Results, model: Model) -> Bool {

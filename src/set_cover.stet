@@ -8,10 +8,50 @@ pub data Suggestion { model: Model, closes: List<Model> }
 // A new pass on any of its `sources` would close it.
 pub data Gap { model: Model, sources: List<Model> }
 
+// ## The definition
+
+// A caller may ask about one model twice. Its two gaps have to have the same sources, or they could
+// go to different tests, and the model would be listed under both.
+spec fn repeats_agree(gaps: [Gap]) -> Bool {
+  every gap in gaps {
+    every other in gaps {
+      if other.model == gap.model {
+        every source in gap.sources { other.sources.has(source) }
+      }
+    }
+  }
+}
+
 pub spec fn lists_none_under_two(suggestions: [Suggestion]) -> Bool {
   every at, suggestion in suggestions {
     every earlier in suggestions[..at] {
       every model in suggestion.closes { not earlier.closes.has(model) }
+    }
+  }
+}
+
+// Each gap is listed under just one test, which would close it, and nothing else is listed.
+pub spec fn is_shared_out(gaps: [Gap], suggestions: [Suggestion]) -> Bool {
+  lists_none_under_two(suggestions)
+    and every gap in gaps {
+      any suggestion in suggestions { suggestion.closes.has(gap.model) }
+    }
+    and every suggestion in suggestions {
+      every model in suggestion.closes {
+        any gap in gaps { gap.model == model and gap.sources.has(suggestion.model) }
+      }
+    }
+}
+
+// Each test lists a gap that none of the others would close.
+pub spec fn has_no_spare(gaps: [Gap], suggestions: [Suggestion]) -> Bool {
+  every at, suggestion in suggestions {
+    any gap in gaps {
+      suggestion.closes.has(gap.model)
+        and gap.sources.has(suggestion.model)
+        and every other_at, other in suggestions {
+          other_at == at or not gap.sources.has(other.model)
+        }
     }
   }
 }
@@ -31,35 +71,15 @@ spec fn is_needed(gaps: [Gap], chosen: [Model], model: Model) -> Bool {
   any gap in gaps { rests_on(gap, chosen, model) }
 }
 
+// ## Working it out
+
 // Returns tests that close all of these gaps, with none to spare.
 pub fn cover(gaps: [Gap], family_size: Size) -> List<Suggestion> {
   proved require every gap in gaps { not gap.sources.is_empty() }
-  proved require every gap in gaps {
-    every other in gaps {
-      if other.model == gap.model {
-        every source in gap.sources { other.sources.has(source) }
-      }
-    }
-  }
+  proved require repeats_agree(gaps)
 
-  claim lists_none_under_two(result)
-  claim every gap in gaps {
-    any suggestion in result { suggestion.closes.has(gap.model) }
-  }
-
-  claim every suggestion in result {
-    every model in suggestion.closes {
-      any gap in gaps { gap.model == model and gap.sources.has(suggestion.model) }
-    }
-  }
-
-  claim every at, suggestion in result {
-    any gap in gaps {
-      suggestion.closes.has(gap.model)
-        and gap.sources.has(suggestion.model)
-        and every other_at, other in result { other_at == at or not gap.sources.has(other.model) }
-    }
-  }
+  claim is_shared_out(gaps, result)
+  claim has_no_spare(gaps, result)
 
   share_out(gaps, without_spares(gaps, choose_greedily(gaps, family_size)))
 }
@@ -169,27 +189,11 @@ fn without_spares(gaps: [Gap], chosen: [Model]) -> List<Model> {
 // Lists each gap under the first model that closes it.
 fn share_out(gaps: [Gap], chosen: [Model]) -> List<Suggestion> {
   proved require closes_all(gaps, chosen)
-
-  proved require every gap in gaps {
-    every other in gaps {
-      if other.model == gap.model {
-        every source in gap.sources { other.sources.has(source) }
-      }
-    }
-  }
+  proved require repeats_agree(gaps)
 
   claim result.size == chosen.size
     and every at, suggestion in result { suggestion.model == chosen[at] }
-  claim lists_none_under_two(result)
-  claim every gap in gaps {
-    any suggestion in result { suggestion.closes.has(gap.model) }
-  }
-
-  claim every suggestion in result {
-    every model in suggestion.closes {
-      any gap in gaps { gap.model == model and gap.sources.has(suggestion.model) }
-    }
-  }
+  claim is_shared_out(gaps, result)
 
   var open = copy gaps, suggestions = List<Suggestion>()
   for at, model in chosen {
