@@ -63,7 +63,7 @@ data Filter is http.Query { variant: Name?, status: Status? }
 fn list_approvals(_: Reader, edit tx: Tx, filter: Filter, paging: Wanted<100>) -> Page<Approval> {
   var rows = access.approvals()
   if filter.variant is some(variant) {
-    _ = variants.named_in(edit tx, "variant", variant)
+    _ = variants.find_or_refuse(edit tx, "variant", variant)
     rows = rows.where("variant = {variant}")
   }
 
@@ -71,26 +71,27 @@ fn list_approvals(_: Reader, edit tx: Tx, filter: Filter, paging: Wanted<100>) -
   tx.page<Approval>(rows, "id", paging.page())
 }
 
-fn find(edit tx: Tx, id: Int) -> Approval { error.found(tx.find<Approval>(access.approvals(), id)) }
+// `tested` names the variant that the approval's report is on.
+data WithTested is Row { approval: Approval, tested: Text? }
 
 fn show_approval(_: Reader, edit tx: Tx, id: Int) -> WithHistory {
-  approval = find(edit tx, id)
-  corrected = corrections_under(edit tx, approval)
+  WithTested { approval, tested } = error.found(tx.one<WithTested>("""
+    select approval.*, report.variant as tested
+    from {access.approvals()} left join {access.reports()} on report.name = approval.report
+    where id = {id}
+    """))
+  corrected = corrections_under(edit tx, approval, tested)
   with_history(edit tx, approval, corrected)
 }
 
 // The approval's own report may be older than the one that coverage now cites.
-fn corrections_under(edit tx: Tx, approval: Approval) -> List<RecordedChange> {
-  report = approval.report else return []
-  tested = row.required(tx.one<variants.Place>("""
-    select family, position
-    from {access.reports()} join {access.variants()} on variant.name = report.variant
-    where report.name = {report}
-    """))
+fn corrections_under(edit tx: Tx, approval: Approval, tested: Text?) -> List<RecordedChange> {
+  (some(report), some(variant)) = (approval.report, tested) else return []
+  place = variants.find(edit tx, variant) else panic("a report's variant is a foreign key")
   requirement = requirements.find(edit tx, approval.requirement)
     else panic("an approval's requirement is a foreign key")
-  models = load.family_of(edit tx, tested.family)
-  corrections.since_filing(edit tx, models, requirement.rule.value, report, tested.position)
+  models = load.family_of(edit tx, place.family)
+  corrections.since_filing(edit tx, models, requirement.rule.value, report, place.position)
 }
 
 fn with_history(edit tx: Tx, approval: Approval, corrected: List<RecordedChange>) -> WithHistory {
@@ -103,8 +104,8 @@ data NewApproval is Json { variant: Name, requirement: Name }
 
 // This also approves again one that has been reopened.
 fn approve(staff: Compliance, edit tx: Tx, new: NewApproval) -> Created<WithHistory> {
-  place = variants.named_in(edit tx, "variant", new.variant)
-  requirement = requirements.named_in(edit tx, "requirement", new.requirement)
+  place = variants.find_or_refuse(edit tx, "variant", new.variant)
+  requirement = requirements.find_or_refuse(edit tx, "requirement", new.requirement)
   models = load.family_of(edit tx, place.family)
   results = load.results_of(edit tx, place.family, requirement.name)
   report = evidence.find(Reach(models, requirement.rule.value), results, place.position)
@@ -125,6 +126,6 @@ fn approve(staff: Compliance, edit tx: Tx, new: NewApproval) -> Created<WithHist
 
   corrected =
     corrections.since_filing(edit tx, models, requirement.rule.value, report.name, report.tested)
-  approval = find(edit tx, id)
+  approval = row.required(tx.find<Approval>(access.approvals(), id))
   Created(with_history(edit tx, approval, corrected))
 }

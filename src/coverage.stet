@@ -12,7 +12,7 @@ import ./evidence { Drift, Explanation, Obstacle, Report }
 import ./family { Family }
 import ./load
 import ./names { Name }
-import ./requirements { Selection }
+import ./requirements { Requirement, Selection }
 import ./variants { RecordedChange }
 
 pub fn add_reads(edit router: http.Router<Text>) {
@@ -57,8 +57,9 @@ data Drifted {
 fn show_coverage(_: Reader, edit tx: Tx, name: Name, selection: Selection) -> Coverage {
   place = error.found(variants.find(edit tx, name))
   models = load.family_of(edit tx, place.family)
+  selected = requirements.selected_or_refuse(edit tx, selection)
   var coverage = Coverage {}
-  for requirement in requirements.all_in(edit tx, selection) {
+  for requirement in tx.all<Requirement>("select * from {selected} selected order by name") {
     reach = Reach(models, requirement.rule.value)
     results = load.results_of(edit tx, place.family, requirement.name)
     if evidence.find(reach, results, place.position) is some(report) {

@@ -35,8 +35,7 @@ fn add_feature(staff: Compliance, edit tx: Tx, new: Feature) -> Created<Feature>
 
 pub type Kind = plain | numeric
 
-// Looks up a feature that a request's `field` names.
-pub fn kind_of(edit tx: Tx, field: Str, name: Str) -> Kind {
+pub fn kind_or_refuse(edit tx: Tx, field: Str, name: Str) -> Kind {
   feature = tx.one<Feature>("select * from {access.features()} where name = {name}")
     else fail names.bad_field(field, "isn't a known feature")
   if feature.unit is none { :plain } else { :numeric }

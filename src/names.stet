@@ -1,4 +1,7 @@
 // The names by which callers refer to things, and the notes that they write about them.
+//
+// In every module, a lookup that ends in `_or_refuse` fails with `bad_field` for a name that it
+// doesn't know. Any other `find` returns none, or leaves that name out.
 import error
 
 // A name fits in a path with no escaping.

@@ -52,8 +52,8 @@ fn on_file() -> sql.Rows<FiledReport> {
     """
 }
 
-fn find(edit tx: Tx, name: Str) -> FiledReport {
-  error.found(tx.one<FiledReport>("select * from {on_file()} filed where name = {name}"))
+fn find(edit tx: Tx, name: Str) -> FiledReport? {
+  tx.one<FiledReport>("select * from {on_file()} filed where name = {name}")
 }
 
 data Filter is http.Query { variant: Name?, failed: Name? }
@@ -61,12 +61,12 @@ data Filter is http.Query { variant: Name?, failed: Name? }
 fn list_reports(_: Reader, edit tx: Tx, filter: Filter, paging: Wanted<100>) -> Page<FiledReport> {
   var rows = on_file()
   if filter.variant is some(variant) {
-    _ = variants.named_in(edit tx, "variant", variant)
+    _ = variants.find_or_refuse(edit tx, "variant", variant)
     rows = rows.where("variant = {variant}")
   }
 
   if filter.failed is some(failed) {
-    _ = requirements.named_in(edit tx, "failed", failed)
+    _ = requirements.find_or_refuse(edit tx, "failed", failed)
     rows =
       rows.where("name in (select report from {access.failures()} where requirement = {failed})")
   }
@@ -74,7 +74,9 @@ fn list_reports(_: Reader, edit tx: Tx, filter: Filter, paging: Wanted<100>) -> 
   tx.page<FiledReport>(rows, "name", paging.page())
 }
 
-fn show_report(_: Reader, edit tx: Tx, name: Name) -> FiledReport { find(edit tx, name) }
+fn show_report(_: Reader, edit tx: Tx, name: Name) -> FiledReport {
+  error.found(find(edit tx, name))
+}
 
 const max_results = 100
 
@@ -99,7 +101,7 @@ fn file_report(staff: Compliance, edit tx: Tx, new: NewReport) -> Created<Filed>
     )
   }
 
-  place = variants.named_in(edit tx, "variant", new.variant)
+  place = variants.find_or_refuse(edit tx, "variant", new.variant)
   last_change = corrections.last_on_file(edit tx, place)
   has_failures = not new.failed.is_empty()
   keep_filing_order(edit tx, new.variant, has_failures)
@@ -140,7 +142,7 @@ fn keep_filing_order(edit tx: Tx, variant: Str, has_failures: Bool) {
 fn recheck_failed(staff: Compliance, edit tx: Tx, new: NewReport, base: Text) -> Affected {
   if new.failed.is_empty() { return Affected {} }
 
-  failed = requirements.all_named(edit tx, new.failed)
+  failed = requirements.find_all(edit tx, new.failed)
   trigger = Trigger { by: staff.name, reason: "Report {new.name} recorded a failure." }
   recheck.approvals(edit tx, [base], failed, trigger)
 }
@@ -166,13 +168,13 @@ fn record_results(staff: Compliance, edit tx: Tx, new: NewReport) {
 
 fn check_listed(edit tx: Tx, field: Str, requirement: Name, edit seen: Set<Text>) {
   if not seen.add(requirement) { fail names.bad_field(field, "is listed twice") }
-  _ = requirements.named_in(edit tx, field, requirement)
+  _ = requirements.find_or_refuse(edit tx, field, requirement)
 }
 
 data Withdrawal is Json { reason: Note }
 
 fn withdraw_report(staff: Compliance, edit tx: Tx, name: Name, withdrawal: Withdrawal) -> Affected {
-  report = find(edit tx, name)
+  report = error.found(find(edit tx, name))
   added = tx.execute_and_count("""
     insert into {access.withdrawals_for(staff)} (report, reason, recorded_by)
     values ({name}, {withdrawal.reason}, {staff.name})
@@ -184,7 +186,7 @@ fn withdraw_report(staff: Compliance, edit tx: Tx, name: Name, withdrawal: Withd
 
   // Withdrawing a failure takes no evidence away, so only what the report passed is rechecked.
   place = variants.find(edit tx, report.variant) else panic("a report's variant is a foreign key")
-  passed = requirements.all_named(edit tx, report.requirements)
+  passed = requirements.find_all(edit tx, report.requirements)
   trigger = Trigger { by: staff.name, reason: "Report {name} was withdrawn." }
   recheck.approvals(edit tx, [place.family], passed, trigger)
 }

@@ -38,6 +38,8 @@ pub data Requirement is Json, Row {
   recorded_at: Moment,
 }
 
+// ## Looking up
+
 fn in_force() -> sql.Rows<Requirement> {
   "select revision.* from {access.revisions()} join {access.requirements()} using (name, revision)"
 }
@@ -46,35 +48,31 @@ pub fn find(edit tx: Tx, name: Str) -> Requirement? {
   tx.one<Requirement>("select * from {in_force()} latest where name = {name}")
 }
 
-// Finds a requirement that a request's `field` names.
-pub fn named_in(edit tx: Tx, field: Str, name: Str) -> Requirement {
+pub fn find_or_refuse(edit tx: Tx, field: Str, name: Str) -> Requirement {
   find(edit tx, name) else fail names.bad_field(field, "isn't a known requirement")
 }
 
-pub fn all_named(edit tx: Tx, wanted: [Text]) -> List<Requirement> {
+// Returns those that are known, each once, sorted by name.
+pub fn find_all(edit tx: Tx, wanted: [Text]) -> List<Requirement> {
   tx.all<Requirement>("select * from {in_force()} latest where name = any({wanted}) order by name")
+}
+
+pub fn all(edit tx: Tx) -> List<Requirement> {
+  tx.all<Requirement>("select * from {in_force()} latest order by name")
 }
 
 // The requirements that a caller asks about. If it names none, that's all of them.
 pub data Selection is http.Query { requirement: List<Name> = [] }
 
-fn selected(edit tx: Tx, selection: Selection) -> sql.Rows<Requirement> {
+pub fn selected_or_refuse(edit tx: Tx, selection: Selection) -> sql.Rows<Requirement> {
   if selection.requirement.is_empty() { return in_force() }
 
   // A misspelled name mustn't pass for a requirement with no gaps.
-  for name in selection.requirement { _ = named_in(edit tx, "requirement", name) }
+  for name in selection.requirement { _ = find_or_refuse(edit tx, "requirement", name) }
   in_force().where("name = any({selection.requirement})")
 }
 
-pub fn all_in(edit tx: Tx, selection: Selection) -> List<Requirement> {
-  rows = selected(edit tx, selection)
-  tx.all<Requirement>("select * from {rows} selected order by name")
-}
-
-pub fn page_in(edit tx: Tx, selection: Selection, wanted: db.PageRequest) -> Page<Requirement> {
-  rows = selected(edit tx, selection)
-  tx.page<Requirement>(rows, "name", wanted)
-}
+// ## Reading
 
 fn list_requirements(_: Reader, paging: Wanted<100>) -> Page<Requirement> {
   db.page<Requirement>(in_force(), "name", paging.page())
@@ -88,6 +86,8 @@ fn list_revisions(_: Reader, edit tx: Tx, name: Name, paging: Wanted<100>) -> Pa
   _ = error.found(find(edit tx, name))
   tx.page<Requirement>(access.revisions().where("name = {name}"), "revision", paging.page())
 }
+
+// ## Recording
 
 data NewRequirement is Json { name: Name, title: Note, rule: Rule }
 
@@ -144,12 +144,12 @@ fn record_revision(
 
 fn check_features(edit tx: Tx, rule: Rule) {
   for at, feature in rule.invalidated_by {
-    _ = features.kind_of(edit tx, "rule.invalidated_by[{at}]", feature)
+    _ = features.kind_or_refuse(edit tx, "rule.invalidated_by[{at}]", feature)
   }
 
   for at, tolerance in rule.tolerances {
     field = "rule.tolerances[{at}].feature"
-    if features.kind_of(edit tx, field, tolerance.feature) != :numeric {
+    if features.kind_or_refuse(edit tx, field, tolerance.feature) != :numeric {
       fail names.bad_field(field, "isn't a numeric feature")
     }
   }

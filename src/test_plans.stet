@@ -16,7 +16,7 @@ import ./names { Name }
 import ./plan
 import ./requirements { Requirement, Selection }
 import ./set_cover { Suggestion }
-import ./variants { InFamily, Place }
+import ./variants { Place, WithFamilySize }
 
 // A page of the largest plans takes many seconds, and may have to wait its turn.
 const options: http.Options = http.Options { ..load.read_options, time_limit: 20m }
@@ -42,7 +42,7 @@ fn show_test_plan(
   samples: Samples,
   paging: Wanted<100>,
 ) -> Page<TestPlan> {
-  InFamily { place, family_size } = error.found(variants.find_in_family(name))
+  WithFamilySize { place, family_size } = error.found(variants.find_with_family_size(name))
   slots.run_when_free_by_size("plans", family_size, max_variants_at_once, forever, () => {
     db.snapshot(tx => load_question(edit tx, place, selection, samples, paging.page())).answer()
   }) else fail error.unavailable()
@@ -64,10 +64,11 @@ fn load_question(
   samples: Samples,
   wanted: db.PageRequest,
 ) -> Question {
-  named = variants.all_named_in(edit tx, "no_sample", samples.no_sample)
+  named = variants.find_all_or_refuse(edit tx, "no_sample", samples.no_sample)
   no_sample = Set.of(named.filter(one => one.family == place.family).map(one => one.position))
   models = load.family_of(edit tx, place.family)
-  page = requirements.page_in(edit tx, selection, wanted)
+  selected = requirements.selected_or_refuse(edit tx, selection)
+  page = tx.page<Requirement>(selected, "name", wanted)
   with_results = page.items.map(
     requirement => (requirement, load.results_of(edit tx, place.family, requirement.name))
   )

@@ -14,7 +14,7 @@ import ./family { Model }
 import ./features
 import ./names { Name, Note }
 import ./recheck { Affected, Trigger }
-import ./requirements { Selection }
+import ./requirements
 import ./writes
 
 pub fn add_reads(edit router: http.Router<Text>) {
@@ -32,6 +32,8 @@ const max_family_size = 1_000
 const max_changes = 100
 const max_changes_with_corrections = 200
 
+// ## Looking up
+
 // Where a variant is. A family is named for its base model.
 pub data Place is Row { family: Text, position: Model }
 
@@ -39,24 +41,12 @@ pub fn find(edit tx: Tx, name: Str) -> Place? {
   tx.one<Place>("select family, position from {access.variants()} where name = {name}")
 }
 
-pub data InFamily is Row { place: Place, family_size: Size }
-
-// A variant never moves, so its place needn't be read again in a later snapshot.
-pub fn find_in_family(name: Str) -> InFamily? {
-  db.one<InFamily>("""
-    select family, position,
-      (select count(*) from {access.variants()} kin where kin.family = variant.family) as family_size
-    from {access.variants()} where name = {name}
-    """)
-}
-
-// Finds a variant that a request's `field` names.
-pub fn named_in(edit tx: Tx, field: Str, name: Str) -> Place {
+pub fn find_or_refuse(edit tx: Tx, field: Str, name: Str) -> Place {
   find(edit tx, name) else fail unknown(field)
 }
 
-// Finds all the variants that a repeated `field` names, each once, with one statement.
-pub fn all_named_in(edit tx: Tx, field: Str, given: [Text]) -> List<Place> {
+// A name that's given twice is found once. This takes one statement, however many there are.
+pub fn find_all_or_refuse(edit tx: Tx, field: Str, given: [Text]) -> List<Place> {
   if given.is_empty() { return [] }
 
   // Text that isn't a name may hold what the database can't take, such as a NUL.
@@ -65,6 +55,18 @@ pub fn all_named_in(edit tx: Tx, field: Str, given: [Text]) -> List<Place> {
     tx.all<Place>("select family, position from {access.variants()} where name = any({wanted})")
   if places.size != Set.of(given).size { fail unknown(field) }
   places
+}
+
+pub data WithFamilySize is Row { place: Place, family_size: Size }
+
+// This is for a caller that has no transaction yet. A variant never moves, so its place needn't be
+// read again in a later snapshot.
+pub fn find_with_family_size(name: Str) -> WithFamilySize? {
+  db.one<WithFamilySize>("""
+    select family, position,
+      (select count(*) from {access.variants()} kin where kin.family = variant.family) as family_size
+    from {access.variants()} where name = {name}
+    """)
 }
 
 fn unknown(field: Str) -> error.Error { names.bad_field(field, "isn't a known variant") }
@@ -98,7 +100,7 @@ data Filter is http.Query { family: Name? }
 fn list_variants(_: Reader, edit tx: Tx, filter: Filter, paging: Wanted<100>) -> Page<Summary> {
   var rows = access.variants()
   if filter.family is some(base) {
-    if named_in(edit tx, "family", base).family != base {
+    if find_or_refuse(edit tx, "family", base).family != base {
       fail names.bad_field("family", "isn't a base model")
     }
 
@@ -127,7 +129,7 @@ data NewVariant is Json { name: Name, parent: Name?, changes: NewChanges }
 
 fn add_variant(engineer: Engineer, edit tx: Tx, new: NewVariant) -> Created<Design> {
   base = if new.parent is some(parent) {
-    named_in(edit tx, "parent", parent).family
+    find_or_refuse(edit tx, "parent", parent).family
   } else {
     new.name
   }
@@ -175,7 +177,7 @@ fn correct(
     )
   }
 
-  in_force = requirements.all_in(edit tx, Selection {})
+  in_force = requirements.all(edit tx)
   trigger = Trigger { by: engineer.name, reason: "Variant {name} was corrected." }
   approvals = recheck.approvals(edit tx, [place.family], in_force, trigger)
   Created(Corrected { variant, approvals })
@@ -189,7 +191,7 @@ fn record_changes(engineer: Engineer, edit tx: Tx, variant: Str, changes: [NewCh
     }
 
     // A numeric change with no value would hide its drift.
-    match (features.kind_of(edit tx, "{field}.feature", change.feature), change.value) {
+    match (features.kind_or_refuse(edit tx, "{field}.feature", change.feature), change.value) {
       (:numeric, none) => fail names.bad_field("{field}.value", "is needed for a numeric feature")
       (:plain, some(_)) => fail names.bad_field("{field}.value", "is only for a numeric feature")
       else => {}
