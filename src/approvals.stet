@@ -58,7 +58,8 @@ data WithHistory is Json {
   history: List<Event>,
 }
 
-data Filter is http.Query { variant: Name?, status: Status? }
+// `queries.parameters_of` lists the routes that take this.
+pub data Filter is http.Query { variant: Name?, status: Status? }
 
 fn list_approvals(_: Reader, edit tx: Tx, filter: Filter, paging: Wanted<100>) -> Page<Approval> {
   var rows = access.approvals()

@@ -1,20 +1,33 @@
 // Refuses a query that a route would ignore part of. Otherwise a misspelled or empty filter would
 // get an unfiltered answer.
+import format
 import url
 import server/http
+import ./approvals
 import ./names
+import ./reports
+import ./requirements { Selection }
+import ./test_plans { NoSample }
+import ./variants
 
-// The fields of each read's `http.Query` inputs. No write has any.
+const fields_of<T: http.Query>: List<Str> = format.names_of<T, http.InQuery>()
+
+// Those of the library's `Wanted`.
+const paging: List<Str> = ["after", "limit"]
+
+// Lists the `http.Query` inputs that each read's handler takes. No write has any. They have to be
+// listed again here, since the library ignores an unknown parameter, and doesn't tell an
+// `http.Order` what a route's inputs are.
 table parameters_of(writes: Bool, pattern: Str) -> List<Str> {
-  false | "/accounts"                     => ["after", "limit"]
-  false | "/approvals"                    => ["after", "limit", "variant", "status"]
-  false | "/features"                     => ["after", "limit"]
-  false | "/reports"                      => ["after", "limit", "variant", "failed"]
-  false | "/requirements"                 => ["after", "limit"]
-  false | "/requirements/:name/revisions" => ["after", "limit"]
-  false | "/variants"                     => ["after", "limit", "family"]
-  false | "/variants/:name/coverage"      => ["requirement"]
-  false | "/variants/:name/test-plan"     => ["after", "limit", "requirement", "no_sample"]
+  false | "/accounts"                     => paging
+  false | "/approvals"                    => paging + fields_of<approvals.Filter>
+  false | "/features"                     => paging
+  false | "/reports"                      => paging + fields_of<reports.Filter>
+  false | "/requirements"                 => paging
+  false | "/requirements/:name/revisions" => paging
+  false | "/variants"                     => paging + fields_of<variants.Filter>
+  false | "/variants/:name/coverage"      => fields_of<Selection>
+  false | "/variants/:name/test-plan"     => paging + fields_of<Selection> + fields_of<NoSample>
   _     | _                               => []
 }
 

@@ -56,7 +56,8 @@ fn find(edit tx: Tx, name: Str) -> FiledReport? {
   tx.one<FiledReport>("select * from {on_file()} filed where name = {name}")
 }
 
-data Filter is http.Query { variant: Name?, failed: Name? }
+// `queries.parameters_of` lists the routes that take this.
+pub data Filter is http.Query { variant: Name?, failed: Name? }
 
 fn list_reports(_: Reader, edit tx: Tx, filter: Filter, paging: Wanted<100>) -> Page<FiledReport> {
   var rows = on_file()

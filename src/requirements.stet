@@ -62,6 +62,7 @@ pub fn all(edit tx: Tx) -> List<Requirement> {
 }
 
 // The requirements that a caller asks about. If it names none, that's all of them.
+// `queries.parameters_of` lists the routes that take this.
 pub data Selection is http.Query { requirement: List<Name> = [] }
 
 pub fn selected_or_refuse(edit tx: Tx, selection: Selection) -> sql.Rows<Requirement> {

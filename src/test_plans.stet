@@ -29,7 +29,8 @@ data TestPlan is Json { requirement: Text, tests: List<Test> }
 data Test { model: Text, closes: List<Text> }
 
 // These aren't read as Names, since a malformed one would be refused with its index in the `field`.
-data Samples is http.Query { no_sample: List<Text> = [] }
+// `queries.parameters_of` lists the routes that take this.
+pub data NoSample is http.Query { no_sample: List<Text> = [] }
 
 // A plan's memory goes by the size of its family. This lets in four of the largest, and still
 // leaves room for small ones.
@@ -39,12 +40,12 @@ fn show_test_plan(
   _: Reader,
   name: Name,
   selection: Selection,
-  samples: Samples,
+  lacking: NoSample,
   paging: Wanted<100>,
 ) -> Page<TestPlan> {
   WithFamilySize { place, family_size } = error.found(variants.find_with_family_size(name))
   slots.run_when_free_by_size("plans", family_size, max_variants_at_once, forever, () => {
-    db.snapshot(tx => load_question(edit tx, place, selection, samples, paging.page())).answer()
+    db.snapshot(tx => load_question(edit tx, place, selection, lacking, paging.page())).answer()
   }) else fail error.unavailable()
 }
 
@@ -61,10 +62,10 @@ fn load_question(
   edit tx: Tx,
   place: Place,
   selection: Selection,
-  samples: Samples,
+  lacking: NoSample,
   wanted: db.PageRequest,
 ) -> Question {
-  named = variants.find_all_or_refuse(edit tx, "no_sample", samples.no_sample)
+  named = variants.find_all_or_refuse(edit tx, "no_sample", lacking.no_sample)
   no_sample = Set.of(named.filter(one => one.family == place.family).map(one => one.position))
   models = load.family_of(edit tx, place.family)
   selected = requirements.selected_or_refuse(edit tx, selection)

@@ -95,7 +95,9 @@ pub fn change_with_id(edit tx: Tx, id: Int) -> RecordedChange {
 }
 
 data Design is Json { summary: format.Flat<Summary>, changes: List<RecordedChange> }
-data Filter is http.Query { family: Name? }
+
+// `queries.parameters_of` lists the routes that take this.
+pub data Filter is http.Query { family: Name? }
 
 fn list_variants(_: Reader, edit tx: Tx, filter: Filter, paging: Wanted<100>) -> Page<Summary> {
   var rows = access.variants()
