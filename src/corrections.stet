@@ -1,24 +1,10 @@
 // Finds where a tested model's record was corrected after its report was filed. That doesn't change
 // what the report covers, but compliance staff have to be able to see it.
 import server/db { Tx }
-import server/row
 import ./access
 import ./carry { Rule }
 import ./family { Family, Model }
-import ./variants { Place, RecordedChange }
-
-// Returns the mark for a report that's being filed on this model: any change in its ancestry that
-// isn't on file yet will have a higher id. That's so because a correction reads all of its family's
-// changes, and is run again, with new ids, if it missed one that the filing saw.
-//
-// Times wouldn't do. A change has the time when its request began, and may be saved a minute later.
-pub fn last_on_file(edit tx: Tx, tested: Place) -> Int {
-  row.required(tx.one<Int>("""
-    select coalesce(max(id), 0)
-    from {access.changes()} join {access.variants()} on variant.name = design_change.variant
-    where family = {tested.family} and position <= {tested.position}
-    """))
-}
+import ./variants { RecordedChange }
 
 // Returns the corrections that bear on the rule, in the order recorded. `report` is on `tested`.
 pub fn since_filing(
@@ -31,7 +17,7 @@ pub fn since_filing(
   ids = relied_on(models, rule, tested)
   if ids.is_empty() { return [] }
 
-  // An old report has no mark, and only its time to go by.
+  // filing_order.stet sets `last_change`. An old report has none, and only its time to go by.
   tx.all<RecordedChange>("""
     select design_change.* from {access.changes()}, {access.reports()}
     where id = any({ids}) and report.name = {report}

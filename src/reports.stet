@@ -8,7 +8,7 @@ import server/http { Created }
 import server/owned { Wanted }
 import server/verbs { Verbs }
 import ./access { Compliance, Reader }
-import ./corrections
+import ./filing_order
 import ./names { Name, Note }
 import ./recheck { Affected, Trigger }
 import ./requirements
@@ -103,15 +103,13 @@ fn file_report(staff: Compliance, edit tx: Tx, new: NewReport) -> Created<Filed>
   }
 
   place = variants.find_or_refuse(edit tx, "variant", new.variant)
-  last_change = corrections.last_on_file(edit tx, place)
-  has_failures = not new.failed.is_empty()
-  keep_filing_order(edit tx, new.variant, has_failures)
+  marks = filing_order.take_turn(edit tx, new.variant, place, not new.failed.is_empty())
 
   // This returns what `find` would, which saves a statement.
   report = tx.execute_one<FiledReport>("""
     insert into {access.reports_for(staff)}
       (name, variant, note, last_change, has_failures, recorded_by)
-    values ({new.name}, {new.variant}, {new.note}, {last_change}, {has_failures}, {staff.name})
+    values ({new.name}, {new.variant}, {new.note}, {marks.last_change}, {marks.has_failures}, {staff.name})
     on conflict do nothing
     returning *,
       array(select unnest({new.requirements}::text[]) order by 1) as requirements,
@@ -123,20 +121,6 @@ fn file_report(staff: Compliance, edit tx: Tx, new: NewReport) -> Created<Filed>
   record_results(staff, edit tx, new)
   approvals = recheck_failed(staff, edit tx, new, place.family)
   Created(Filed { report: format.Flat(report), approvals })
-}
-
-// A failure gets its `filing_order` before its recheck, so a pass could get a later one and yet be
-// saved first, and then count as a retest. So each reads where the other writes. If they overlap,
-// the slower is run again, with a new number. Two passes don't conflict here.
-fn keep_filing_order(edit tx: Tx, variant: Str, has_failures: Bool) {
-  _ = if has_failures {
-    tx.one<Int>("select count(*) from {access.reports()} where variant = {variant}")
-  } else {
-    tx.one<Int>("""
-      select filing_order from {access.reports()} where variant = {variant} and has_failures
-      order by filing_order desc limit 1
-      """)
-  }
 }
 
 // A pass takes no evidence away, so it needs no recheck.
