@@ -11,8 +11,8 @@ import ./access { Compliance, Reader }
 import ./filing_order
 import ./names { Name, Note }
 import ./recheck { Affected, Trigger }
-import ./requirements
-import ./variants
+import ./requirements { Requirement }
+import ./variants { Place }
 import ./writes
 
 pub fn add_reads(edit router: http.Router<Text>) {
@@ -24,6 +24,8 @@ pub fn add_writes(edit router: http.Router<Text>) {
   writes.add(edit router, "POST /reports", file_report)
   writes.add(edit router, "POST /reports/:name/withdrawal", withdraw_report)
 }
+
+// ## Reading
 
 data FiledReport is Json, Row {
   name: Text,
@@ -79,6 +81,8 @@ fn show_report(_: Reader, edit tx: Tx, name: Name) -> FiledReport {
   error.found(find(edit tx, name))
 }
 
+// ## Filing
+
 const max_results = 100
 
 type Listed = List<Name> where it.size <= max_results
@@ -94,67 +98,115 @@ data NewReport is Json {
 
 data Filed is Json { report: format.Flat<FiledReport>, approvals: Affected }
 
+// A report with several faults is refused for the first that these steps come to.
 fn file_report(staff: Compliance, edit tx: Tx, new: NewReport) -> Created<Filed> {
+  check_size(new)
+  place = variants.find_or_refuse(edit tx, "variant", new.variant)
+  recorded_at = record_report(staff, edit tx, new, place)
+
+  var seen = Set<Text>()
+  passed = listed_or_refuse(edit tx, "requirements", new.requirements, edit seen)
+  failed = listed_or_refuse(edit tx, "failed", new.failed, edit seen)
+  record_results(edit tx, access.passes_for(staff), new.name, new.requirements)
+  record_results(edit tx, access.failures_for(staff), new.name, new.failed)
+
+  approvals = recheck_failed(staff, edit tx, new.name, place.family, failed)
+  report = new.as_filed(staff, recorded_at, passed, failed)
+  Created(Filed { report: format.Flat(report), approvals })
+}
+
+fn check_size(new: NewReport) {
   if not 1 <= new.requirements.size + new.failed.size <= max_results {
     fail names.bad_field(
       "requirements",
       "must have 1 to {max_results} items, counting those in failed",
     )
   }
+}
 
-  place = variants.find_or_refuse(edit tx, "variant", new.variant)
+// Returns the time that the report is recorded with.
+fn record_report(staff: Compliance, edit tx: Tx, new: NewReport, place: Place) -> Moment {
   marks = filing_order.take_turn(edit tx, new.variant, place, not new.failed.is_empty())
-
-  // This returns what `find` would, which saves a statement.
-  report = tx.execute_one<FiledReport>("""
+  tx.execute_one<Moment>("""
     insert into {access.reports_for(staff)}
       (name, variant, note, last_change, has_failures, recorded_by)
-    values ({new.name}, {new.variant}, {new.note}, {marks.last_change}, {marks.has_failures}, {staff.name})
+    values
+      ({new.name}, {new.variant}, {new.note}, {marks.last_change}, {marks.has_failures}, {staff.name})
     on conflict do nothing
-    returning *,
-      array(select unnest({new.requirements}::text[]) order by 1) as requirements,
-      array(select unnest({new.failed}::text[]) order by 1) as failed,
-      null as withdrawn_by, null::timestamptz as withdrawn_at, null as withdrawal_reason
+    returning recorded_at
     """)
     else fail names.taken()
+}
 
-  record_results(staff, edit tx, new)
-  approvals = recheck_failed(staff, edit tx, new, place.family)
-  Created(Filed { report: format.Flat(report), approvals })
+// Returns the requirements in one of a report's two lists, in the database's order of their names,
+// which is how `on_file` has them. `seen` has the names so far in both.
+fn listed_or_refuse(
+  edit tx: Tx,
+  field: Str,
+  listed: [Name],
+  edit seen: Set<Text>,
+) -> List<Requirement> {
+  if listed.is_empty() { return [] }
+
+  found = requirements.find_all(edit tx, listed)
+  for at, name in listed {
+    if not seen.add(name) { fail names.bad_field("{field}[{at}]", "is listed twice") }
+    if not found.any(known => known.name == name) { fail requirements.unknown("{field}[{at}]") }
+  }
+
+  found
+}
+
+fn record_results<T: sql.Named>(
+  edit tx: Tx,
+  results: sql.Writable<T, sql.Everyone>,
+  report: Str,
+  listed: [Name],
+) {
+  if listed.is_empty() { return }
+
+  tx.execute(
+    "insert into {results} (report, requirement) select {report}, unnest({listed}::text[])"
+  )
 }
 
 // A pass takes no evidence away, so it needs no recheck.
-fn recheck_failed(staff: Compliance, edit tx: Tx, new: NewReport, base: Text) -> Affected {
-  if new.failed.is_empty() { return Affected {} }
+fn recheck_failed(
+  staff: Compliance,
+  edit tx: Tx,
+  report: Str,
+  base: Text,
+  failed: [Requirement],
+) -> Affected {
+  if failed.is_empty() { return Affected {} }
 
-  failed = requirements.find_all(edit tx, new.failed)
-  trigger = Trigger { by: staff.name, reason: "Report {new.name} recorded a failure." }
+  trigger = Trigger { by: staff.name, reason: "Report {report} recorded a failure." }
   recheck.approvals(edit tx, [base], failed, trigger)
 }
 
-fn record_results(staff: Compliance, edit tx: Tx, new: NewReport) {
-  var seen = Set<Text>()
-  for at, requirement in new.requirements {
-    check_listed(edit tx, "requirements[{at}]", requirement, edit seen)
-    tx.execute("""
-      insert into {access.passes_for(staff)} (report, requirement)
-      values ({new.name}, {requirement})
-      """)
-  }
-
-  for at, requirement in new.failed {
-    check_listed(edit tx, "failed[{at}]", requirement, edit seen)
-    tx.execute("""
-      insert into {access.failures_for(staff)} (report, requirement)
-      values ({new.name}, {requirement})
-      """)
+// Returns what `find` would. Reading the report back would make every filing slower.
+fn NewReport.as_filed(
+  self,
+  staff: Compliance,
+  recorded_at: Moment,
+  passed: [Requirement],
+  failed: [Requirement],
+) -> FiledReport {
+  FiledReport {
+    name: @name,
+    variant: @variant,
+    requirements: passed.map(requirement => requirement.name),
+    failed: failed.map(requirement => requirement.name),
+    note: @note,
+    recorded_by: staff.name,
+    recorded_at,
+    withdrawn_by: none,
+    withdrawn_at: none,
+    withdrawal_reason: none,
   }
 }
 
-fn check_listed(edit tx: Tx, field: Str, requirement: Name, edit seen: Set<Text>) {
-  if not seen.add(requirement) { fail names.bad_field(field, "is listed twice") }
-  _ = requirements.find_or_refuse(edit tx, field, requirement)
-}
+// ## Withdrawing
 
 data Withdrawal is Json { reason: Note }
 

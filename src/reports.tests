@@ -52,6 +52,7 @@ test "a report is shown with what it passed and what it failed, and either may b
       ("R2", `"failed":["emissions","audit"]`, "[]", `["audit","emissions"]`),
       ("R3", `"requirements":["emissions"],"failed":["audit"]`, `["emissions"]`, `["audit"]`),
       ("R4", `"requirements":["audit"],"failed":[]`, `["audit"]`, "[]"),
+      ("R5", `"failed":["audit"],"note":"Cracked at \"é\""`, "[]", `["audit"]`),
     ] {
       filed = cam.post("/reports", `{"variant":"A","name":"` + name + `",` + lists + "}")
       expect filed.status() == 201

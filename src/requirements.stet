@@ -49,8 +49,10 @@ pub fn find(edit tx: Tx, name: Str) -> Requirement? {
 }
 
 pub fn find_or_refuse(edit tx: Tx, field: Str, name: Str) -> Requirement {
-  find(edit tx, name) else fail names.bad_field(field, "isn't a known requirement")
+  find(edit tx, name) else fail unknown(field)
 }
+
+pub fn unknown(field: Str) -> error.Error { names.bad_field(field, "isn't a known requirement") }
 
 // Returns those that are known, each once, sorted by name.
 pub fn find_all(edit tx: Tx, wanted: [Text]) -> List<Requirement> {

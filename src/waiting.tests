@@ -136,7 +136,9 @@ test "long rechecks get through one after another, and so does every write and r
     _ = tasks.all(
       () => {
         for round in 1..=2 {
+          sent_at = Clock.now()
           expect kind.send(eve, cam, round).status() == kind.saved_status
+          expect Clock.now() - sent_at > 30s
         }
 
         Progress.finish()
