@@ -8,7 +8,7 @@ import ./family { Family, Model }
 // A newer report has a higher `filing_order`, and none both passes and fails one requirement.
 pub data Report is sql.Row { name: Text, tested: Model, filing_order: Int, is_withdrawn: Bool }
 
-// A family's reports for one requirement.
+// A family's reports for one requirement, in any order.
 pub data Results { passes: List<Report> = [], failures: List<Report> = [] }
 
 pub spec fn is_usable(reach: Reach, failures: [Report], pass: Report, model: Int) -> Bool {
@@ -102,7 +102,7 @@ spec fn would_have_covered(reach: Reach, failures: [Report], pass: Report, model
   pass.is_withdrawn and is_usable(reach, failures, Report { ..pass, is_withdrawn: false }, model)
 }
 
-// Returns the first pass that would cover the model if it hadn't been withdrawn.
+// Returns the newest pass that would cover the model if it hadn't been withdrawn.
 pub fn find_withdrawn(reach: Reach, results: Results, model: Model) -> Report? {
   require model < reach.family.variants.size
   claim never panics
@@ -113,11 +113,21 @@ pub fn find_withdrawn(reach: Reach, results: Results, model: Model) -> Report? {
     results.passes.has(found) and would_have_covered(reach, results.failures, found, model)
   }
 
+  claim if result is some(found) {
+    every pass in results.passes {
+      if would_have_covered(reach, results.failures, pass, model) {
+        pass.filing_order <= found.filing_order
+      }
+    }
+  }
+
   sources = Set.of(reach.sources_of(model))
   barrier = barrier_for(reach.family, results.failures, model)
-  results.passes.first_where(pass => {
+  lost = results.passes.filter(pass => {
     pass.is_withdrawn and sources.has(pass.tested) and not barrier.stops(pass)
   })
+
+  lost.max_by(pass => pass.filing_order)
 }
 
 // ## Doubts
@@ -227,6 +237,7 @@ spec fn is_latest(family: Family, results: Results, latest: Report, model: Int) 
 }
 
 // Explains a gap by the latest result in the model's ancestry: a failure, or what stops a pass.
+// It's only for a model that `find` has no pass for, and its answer for any other means nothing.
 pub fn explain_gap(reach: Reach, results: Results, model: Model) -> Explanation {
   require model < reach.family.variants.size
   claim never panics
@@ -266,6 +277,9 @@ pub fn explain_gap(reach: Reach, results: Results, model: Model) -> Explanation 
   nearest = nearest_standing(results.passes, reach.family.ancestry_of(model))
   if nearest is some(pass) and not barrier.stops(pass) {
     found = latest_invalidation(reach, pass, model) else first_broken_tolerance(reach, pass, model)
+
+    // With no obstacle the pass covers the model, so there's no gap. An Explanation has no case for
+    // that, since no caller asks about a covered model.
     return if found is some(obstacle) { :cut_off(obstacle) } else { :no_report }
   }
 

@@ -56,6 +56,13 @@ test "a withdrawn pass that would be blocked gives way to an older one that woul
   expect find_withdrawn(Reach(models, emissions), results, 2) == results.passes[1]
 }
 
+test "of several withdrawn passes the newest is named, whatever their order in the list" {
+  (nearer, newer) = (report_on(1, 1, is_withdrawn: true), report_on(0, 2, is_withdrawn: true))
+  passes: List<Report> = if each(false, true) { [nearer, newer] } else { [newer, nearer] }
+  expect find_withdrawn(Reach(chain([:mass(100), :color]), emissions), Results { passes }, 1)
+    == newer
+}
+
 test "a gap is blamed on the latest invalidating change, ahead of any drift" {
   models = chain([:mass(100), :radio, :radio, :mass(200)])
   expect explain_gap(Reach(models, emissions), Results { passes: [report_on(0)] }, 3)

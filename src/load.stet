@@ -36,10 +36,10 @@ pub fn family_of(edit tx: Tx, base: Str) -> Family {
   Family { variants }
 }
 
-// Returns a family's passes and failures for one requirement, newest first. There can be any number
-// on file, but of one model's passes the newest is the last to be blocked, and of its failures the
-// newest blocks the most. So of each kind this has just two: the model's newest that stands, and
-// its newest that was withdrawn.
+// Returns a family's passes and failures for one requirement. There can be any number on file, but
+// of one model's passes the newest is the last to be blocked, and of its failures the newest blocks
+// the most. So of each kind this has just two: the model's newest that stands, and its newest that
+// was withdrawn.
 pub fn results_of(edit tx: Tx, base: Str, requirement: Str) -> Results {
   passes = newest_in(edit tx, access.passes(), base, requirement)
   failures = newest_in(edit tx, access.failures(), base, requirement)
@@ -53,15 +53,13 @@ fn newest_in<T: sql.Named>(
   requirement: Str,
 ) -> List<Report> {
   tx.all<Report>("""
-    select * from (
-      select distinct on (tested, is_withdrawn)
-        report.name, position as tested, withdrawal.report is not null as is_withdrawn, filing_order
-      from {results} result
-        join {access.reports()} on report.name = result.report
-        join {access.variants()} on variant.name = report.variant
-        left join {access.withdrawals()} on withdrawal.report = report.name
-      where family = {base} and requirement = {requirement}
-      order by tested, is_withdrawn, filing_order desc) newest
-    order by filing_order desc
+    select distinct on (tested, is_withdrawn)
+      report.name, position as tested, withdrawal.report is not null as is_withdrawn, filing_order
+    from {results} result
+      join {access.reports()} on report.name = result.report
+      join {access.variants()} on variant.name = report.variant
+      left join {access.withdrawals()} on withdrawal.report = report.name
+    where family = {base} and requirement = {requirement}
+    order by tested, is_withdrawn, filing_order desc
     """)
 }
