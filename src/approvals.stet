@@ -10,11 +10,11 @@ import server/row
 import server/verbs { Verbs }
 import ./access { Compliance, Reader }
 import ./carry { Reach }
-import ./corrections
 import ./evidence
 import ./load
 import ./names { Name }
 import ./requirements
+import ./since_filing
 import ./variants { RecordedChange }
 import ./writes
 
@@ -92,7 +92,7 @@ fn corrections_under(edit tx: Tx, approval: Approval, tested: Text?) -> List<Rec
   requirement = requirements.find(edit tx, approval.requirement)
     else panic("an approval's requirement is a foreign key")
   models = load.family_of(edit tx, place.family)
-  corrections.since_filing(edit tx, models, requirement.rule.value, report, place.position)
+  since_filing.corrections(edit tx, models, requirement.rule.value, report, place.position)
 }
 
 fn with_history(edit tx: Tx, approval: Approval, corrected: List<RecordedChange>) -> WithHistory {
@@ -126,7 +126,7 @@ fn approve(staff: Compliance, edit tx: Tx, new: NewApproval) -> Created<WithHist
     """)
 
   corrected =
-    corrections.since_filing(edit tx, models, requirement.rule.value, report.name, report.tested)
+    since_filing.corrections(edit tx, models, requirement.rule.value, report.name, report.tested)
   approval = row.required(tx.find<Approval>(access.approvals(), id))
   Created(with_history(edit tx, approval, corrected))
 }

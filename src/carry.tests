@@ -1,4 +1,4 @@
-import ./samples { chain, emissions, tree }
+import ./shorthand { chain, emissions, tree }
 
 fn sources(family: Family, model: Model) -> List<Model> {
   Reach(family, emissions).sources_of(model)

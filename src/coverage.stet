@@ -6,13 +6,13 @@ import server/http
 import server/verbs { Verbs }
 import ./access { Reader }
 import ./carry { Reach }
-import ./corrections
 import ./drift { Amount, Number, Tolerance }
 import ./evidence { Drift, Explanation, Obstacle, Report }
 import ./family { Family }
 import ./load
 import ./names { Name }
 import ./requirements { Requirement, Selection }
+import ./since_filing
 import ./variants { RecordedChange }
 
 pub fn add_reads(edit router: http.Router<Text>) {
@@ -67,7 +67,7 @@ fn show_coverage(_: Reader, edit tx: Tx, name: Name, selection: Selection) -> Co
       coverage.covered.push(Covered {
         requirement: requirement.name,
         report: cite(models, report),
-        corrected_since_filing: corrections.since_filing(
+        corrected_since_filing: since_filing.corrections(
           edit tx,
           models,
           reach.rule,

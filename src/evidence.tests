@@ -1,4 +1,4 @@
-import ./samples { chain, emissions, report_on, tree }
+import ./shorthand { chain, emissions, report_on, tree }
 
 test "the nearest report that stands is the evidence" {
   models = chain([:mass(100), :color, :color, :color])

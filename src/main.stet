@@ -23,7 +23,8 @@ import ./variants
 import ./writes
 
 fn add_routes(edit router: http.Router<Text>) {
-  // Everything that's added has a unique key, so a repeated request can't add it twice.
+  // A repeated write gets 409, since what it adds has a unique key. The exceptions are a
+  // correction, which is recorded again, and a request about a token, which is carried out again.
   router.ignore_idempotency_keys()
 
   add_reads(edit router)

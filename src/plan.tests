@@ -1,6 +1,6 @@
 import ./drift { Amount }
 import ./family { Family }
-import ./samples { chain, emissions, report_on, tree }
+import ./shorthand { chain, emissions, report_on, tree }
 
 fn plan_for(
   models: Family,
@@ -99,7 +99,7 @@ test "a last resort lists only the gaps that the other tests leave" {
 test "a needless last resort isn't kept in place of a model with a sample" {
   // Only the last model has a sample. Model 2 is chosen first and would close that one's gap too,
   // but 0 and 1 have to be tested anyway, and they reach all of its others.
-  var designs: List<(Model?, samples.Edit)> = [
+  var designs: List<(Model?, shorthand.Edit)> = [
     (none, :mass(99)),
     (0, :mass(111)),
     (1, :mass(105)),

@@ -47,7 +47,8 @@ pub fn approvals(
   affected
 }
 
-data Standing is Row { id: Int, model: Model, cited: Report }
+// An approval that hasn't been reopened, and the report that it rests on.
+data CurrentApproval is Row { id: Int, model: Model, cited: Report }
 
 // Returns the approvals whose report is no longer usable, by the one that takes its place, if any.
 fn replacements(
@@ -57,7 +58,7 @@ fn replacements(
   requirement: Requirement,
 ) -> Map<Text?, List<Int>> {
   var replaced = Map<Text?, List<Int>>()
-  standing = tx.all<Standing>("""
+  current = tx.all<CurrentApproval>("""
     select id, variant.position as model,
       report.name, source.position as tested, filing_order,
       withdrawal.report is not null as is_withdrawn
@@ -68,11 +69,11 @@ fn replacements(
       left join {access.withdrawals()} on withdrawal.report = report.name
     where variant.family = {base} and requirement = {requirement.name}
     """)
-  if standing.is_empty() { return replaced }
+  if current.is_empty() { return replaced }
 
   reach = Reach(models, requirement.rule.value)
   results = load.results_of(edit tx, base, requirement.name)
-  for approval in standing {
+  for approval in current {
     match evidence.review(reach, results, approval.model, approval.cited) {
       :stands => {}
       :moves(report) => replaced.get_or_insert(report.name, []).push(approval.id)

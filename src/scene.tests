@@ -31,7 +31,7 @@ pub fn hire(name: Str, role: Role) -> TestClient {
 }
 
 // Gives the scene an engineer and a member of compliance staff. The features are those of
-// samples.tests.
+// shorthand.tests.
 pub fn with_team(scene: fn(TestClient, TestClient)) {
   with_server(() => {
     (eve, cam) = (hire("eve", :engineer), hire("cam", :compliance))

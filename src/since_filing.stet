@@ -7,7 +7,7 @@ import ./family { Family, Model }
 import ./variants { RecordedChange }
 
 // Returns the corrections that bear on the rule, in the order recorded. `report` is on `tested`.
-pub fn since_filing(
+pub fn corrections(
   edit tx: Tx,
   models: Family,
   rule: Rule,
