@@ -1,4 +1,5 @@
 # Notes
+README.md explains the words that are used here.
 
 ## Open questions about the spec
 None.
@@ -17,26 +18,20 @@ None.
 11. A plan within the limits gets 200, though it may take longer when several people ask at once.
 
 ## Other rules
-- For now, every requirement applies to every device.
+- Every requirement applies to every device.
 - If a pass and a failure of one model are being filed at once, the one that's saved last is the newer.
-- A failure on the tested model itself puts no retest in doubt. One on a descendant does, even if it's older than the report, or that descendant has passed since.
+- A descendant's failure puts a borrowed report in doubt even if it's older than the report, or that descendant has passed since.
 - A report that names no requirement, or over 100 between its two lists, is refused with the `field` `requirements`. One that's in both lists is refused at its place in `failed`.
 - A number that comes back within tolerance is covered again, since drift compares only the tested model with the one in question. To make every change of a number final, list its feature in `invalidated_by`.
 - Drift that equals its limit is tolerable, in either direction. A feature with several tolerances has to meet them all.
 - A number that neither model has a value for hasn't drifted. If only the later one has it, that's a `drifted` gap with no `tested_value` or `drift`, until the tested model's record is corrected.
 - A change to a feature in `invalidated_by` counts even if it restates a value or undoes an earlier change.
-- Of several usable reports, the one on the nearest model is cited, and then the newest. An approval keeps its report for as long as that's usable.
-- A gap names one change: the latest invalidating one, or else the one that last crossed the rule's first broken tolerance. Of several withdrawn reports that would have covered it, it names the newest.
-- A plan may suggest an ancestor of the variant that was asked about, a model that's already covered, or one that has failed. A suggested test is taken to pass, and to be newer than all that's on file. A tie goes to the newer model, and each gap is listed under just one test.
+- Of several usable passes on the nearest model, the newest is cited.
+- A gap names one change: the latest invalidating one, or else the one that last crossed the rule's first broken tolerance.
 - A reopened approval stays so until compliance staff approve it again, even if evidence returns. It keeps its id.
-- A correction can add a change or replace a value. It can't remove a change or give a variant another parent.
-- A correction describes the device that was really tested. So a tested model that's corrected keeps its reports, and its descendants' drift is measured from the corrected value.
-- `corrected_since_filing` takes each feature that the rule in force names, and the tested model's latest change to it: its own, or else the one that it inherits. It lists those recorded after the report was filed, even if they restate a value, each once and in the order recorded. A reopened approval's is empty.
+- A correction can't remove a change. It describes the device that was really tested. So a tested model that's corrected keeps its reports, and its descendants' drift is measured from the corrected value.
+- `corrected_since_filing` lists a change even if it restates a value. It has each once, in the order recorded. A reopened approval's is empty.
 - A correction that was still being saved when a report was filed counts as coming after it, though its `recorded_at` may be earlier. For reports that were filed before the service had that list, only the two times are compared.
-- A large failure, withdrawal, revision or correction may pause all other writes, for up to 2 minutes, so that they can't keep it from finishing. Writes to accounts aren't paused, and nor is any read. Pauses take up a fifth of the time at most, so a second large one waits its turn.
-- Each server works on seven writes at a time, not counting those to accounts, and the rest wait their turn for up to 20 minutes. So once six are waiting for a recheck's rows, even a write to another family waits for it.
-- An admin is trusted with the tokens that they issue.
-- A write that was under way or waiting its turn when its token was ended may still be saved.
 - An unknown or empty query parameter gets its 400 after any 401, but it may come ahead of a 403 or a 404.
 - A repeated write gets 409, apart from a correction, which is recorded again, and a request about a token. The `idempotency-key` header is ignored.
 - A name has 1 to 64 ASCII letters, digits, `-`, `_` or `.`, and starts with a letter or digit. It has to be given exactly, and two names can't differ only in case.

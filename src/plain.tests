@@ -1,5 +1,5 @@
-// A plain version of SPEC.md and NOTES.md, which calls nothing of the service's. Devices and
-// reports are known by their positions, and every number is in tenths.
+// A plain version of SPEC.md, README.md and NOTES.md, which calls nothing of the service's. Devices
+// and reports are known by their positions, and every number is in tenths.
 
 // Few values, so that drift often lands on a limit. The bias may be negative, zero or missing.
 pub table Mass | tenths: Int {
